@@ -1,0 +1,75 @@
+fn backlog_of(starts: [Size]) -> Backlog {
+  var backlog = Backlog()
+  for start in starts { backlog.push(start, [1]) }
+  backlog
+}
+
+// Sends as many lines as there's room for, and returns them.
+fn Backlog.send_up_to(edit self, room: Int) -> List<Text> {
+  var lines = List<Text>()
+  @send_each(line => {
+    if lines.size == room { return false }
+    lines.push(line)
+    true
+  })
+
+  lines
+}
+
+test "an answer to a later chunk shows that the earlier ones were skipped" {
+  var backlog = backlog_of([0, 2, 4])
+  expect backlog.send_up_to(3) == ["@0 1\n", "@2 1\n", "@4 1\n"]
+  expect backlog.accept(Answer { start: 2, values: [7] })
+  expect backlog.pop() == (0, :lost(:skipped))
+  expect backlog.pop() == (2, :answered([7]))
+  expect backlog.pop() is none
+}
+
+test "an answer counts only once, and only for a chunk that was sent" {
+  var backlog = backlog_of([0, 2])
+  expect backlog.send_up_to(1) == ["@0 1\n"]
+  expect not backlog.accept(Answer { start: 2, values: [7] })
+  expect backlog.accept(Answer { start: 0, values: none })
+  expect not backlog.accept(Answer { start: 0, values: [7] })
+  expect backlog.pop() == (0, :lost(:bad_answer))
+  expect backlog.pop() is none
+}
+
+test "a crash loses the oldest chunk, and the others are sent again" {
+  var backlog = backlog_of([0, 2, 4])
+  expect backlog.send_up_to(2).size == 2
+  expect backlog.abandon_process(:exited(3))
+  expect backlog.pop() == (0, :lost(:exited(3)))
+  expect backlog.send_up_to(9) == ["@2 1\n", "@4 1\n"]
+}
+
+type Step = push | send(u8) | answer(u8) | crash
+
+test "whatever a worker does, each chunk gets one outcome, in order, and never another's answer" (
+  steps: List<Step>,
+) {
+  var backlog = Backlog(), pushed = 0
+  for step in steps {
+    match step {
+      :push => {
+        backlog.push(pushed, [1])
+        pushed += 1
+      }
+      :send(room) => _ = backlog.send_up_to(room % 4)
+      :answer(pick) => {
+        start = Int(pick) % (pushed + 1)
+        _ = backlog.accept(Answer { start, values: [start] })
+      }
+      :crash => _ = backlog.abandon_process(:killed(9))
+    }
+  }
+
+  while backlog.abandon_process(:timed_out) {}
+  for expected in 0..pushed {
+    (start, outcome) = backlog.pop() else panic("a chunk has no outcome")
+    expect start == expected
+    if outcome is :answered(values) { expect values == [start] }
+  }
+
+  expect backlog.pop() is none
+}
