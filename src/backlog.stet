@@ -11,6 +11,7 @@ pub type Loss =
   | exited(code: Int)
   | killed(signal: Int)
   | not_started
+  | needs_terminal
   | run_stopped
 
 pub fn Loss.reason(self) -> Text {
@@ -22,6 +23,7 @@ pub fn Loss.reason(self) -> Text {
     :exited(code) => "the worker exited with code {code}"
     :killed(signal) => "the worker was killed by signal {signal}"
     :not_started => "the worker couldn't be restarted"
+    :needs_terminal => "the worker tried to use the terminal"
     :run_stopped => "the run stopped early"
   }
 }

@@ -1,0 +1,198 @@
+// The worker processes. They take the chunks in turn, and one that ends is replaced.
+import children { Children }
+import exec
+import streams { LineReader }
+import system
+import tasks
+import ./backlog { Backlog, Loss, Outcome }
+import ./protocol
+
+// Keeps a worker's pipe topped up. The lines beyond this wait in its backlog.
+const max_queued_bytes = 256 << 10
+
+pub type CannotStart { pub reason: Text }
+pub type Interrupted {}
+
+// A process that's `stopping` has been given up on, so nothing more that it says or does counts.
+type Process = running | stopping | gone
+
+type Worker {
+  backlog: Backlog = Backlog(),
+  process: Process = :running,
+  lines: LineReader,
+  has_strayed: Bool = false,
+}
+
+pub type Pool {
+  command: Command,
+  length: Size,
+  timeout: Duration,
+  children: Children<Int>,
+  workers: List<Worker> = [],
+  is_closed: Bool = false,
+  sent_count: Size = 0,
+  received_count: Size = 0,
+}
+
+fn start_process(command: Command) -> exec.StartResult {
+  // As a tree, a worker that's a script leaves nothing running when it's stopped.
+  exec.start(command, exec.Start { input: :pipe, output: :pipe, error: :inherit, group: :tree(0s) })
+}
+
+fn line_reader(length: Size) -> LineReader {
+  LineReader.new_fail_fast(protocol.max_answer_bytes(length))
+}
+
+// `length` is that of a chunk, and `timeout` is how long to wait for one answer.
+pub fn Pool.start(command: Command, worker_count: Size, length: Size, timeout: Duration) -> Pool {
+  require worker_count >= 1
+
+  var pool = Pool { command, length, timeout, children: Children<Int>.new(max_queued_bytes) }
+  for slot in 0..worker_count {
+    started = start_process(command)
+    match started {
+      :started(_) => {}
+      :not_runnable => fail CannotStart { reason: "it isn't a program" }
+      :failed(cause) => fail CannotStart { reason: "{cause}" }
+    }
+
+    _ = pool.children.add(slot, started)
+    pool.workers.push(Worker { lines: line_reader(length) })
+  }
+
+  pool
+}
+
+// Queues a chunk for the worker whose turn it is. It never waits, so it's the caller that limits
+// the queues, by calling `receive`.
+pub fn Pool.send(edit self, start: Size, values: [Int]) {
+  require not @is_closed
+
+  slot = @sent_count % @workers.size
+  @sent_count += 1
+  @workers[slot].backlog.push(start, values)
+  @feed(slot)
+}
+
+// Ends each worker's input after its last chunk, which makes one that buffers its answers flush.
+pub fn Pool.close(edit self) {
+  @is_closed = true
+  for slot in 0..@workers.size { @feed(slot) }
+}
+
+// Waits for the outcome of the oldest chunk, which has to be the one at `start`. All the workers
+// are served meanwhile.
+pub fn Pool.receive(edit self, start: Size) -> Outcome {
+  require @received_count < @sent_count
+
+  slot = @received_count % @workers.size
+  while not @serve_until(pool => pool.workers[slot].backlog.has_outcome()) {
+    @give_up(slot, :timed_out)
+  }
+
+  (found, outcome) = @workers[slot].backlog.pop() else panic("the chunk has an outcome")
+  if found != start { panic("outcomes come in the order of their chunks") }
+  @received_count += 1
+  outcome
+}
+
+// Gives the workers time to exit once they've answered everything.
+pub fn Pool.finish(edit self) {
+  require @is_closed, @received_count == @sent_count
+
+  if not @serve_until(pool => pool.children.is_empty()) {
+    Log.line("overlap-add: stopping the workers that didn't exit at the end of their input")
+    @children.stop_all()
+  }
+}
+
+// Returns false if the timeout ran out first. Only time that's spent here counts, so a slow reader
+// of our output can't cause a gap. Nor can Ctrl-Z, since a wait counts as a second at most.
+fn Pool.serve_until(edit self, is_done: fn(Pool) -> Bool) -> Bool {
+  var left = @timeout
+  while not is_done(self) {
+    if left <= 0s { return false }
+    began = Clock.monotonic()
+    tasks.limit_waits(min(left, 1s), () => @children.wait())
+    while not tasks.is_canceled() and @children.next() is some(event) { @handle(event) }
+    if tasks.is_canceled() { fail Interrupted {} }
+    left -= min(Clock.monotonic() - began, 1s)
+  }
+
+  true
+}
+
+fn Pool.handle(edit self, take event: children.Event<Int>) {
+  match take event {
+    :output(slot, bytes) => @read_answers(slot, bytes)
+    :error(_, _) => panic("a worker's errors aren't piped")
+    :writable(slot) => @feed(slot)
+    :exited(slot, result) => @note_exit(slot, result.status)
+  }
+}
+
+// Gives a worker as much of its backlog as it has room for, in a new process if it needs one.
+fn Pool.feed(edit self, slot: Int) {
+  edit worker = @workers[slot]
+  if worker.process is :gone and worker.backlog.has_unsent() {
+    _ = @children.add(slot, start_process(@command))  // A failure comes back as an exit.
+    worker.process = :running
+    worker.lines = line_reader(@length)
+  }
+
+  if worker.process is not :running { return }
+  worker.backlog.send_each(line => @children.send(slot, line) is :queued)
+  if @is_closed and not worker.backlog.has_unsent() { @children.close(slot) }
+}
+
+// A last line with no ending is never read, since its last number may have been cut short.
+fn Pool.read_answers(edit self, slot: Int, take bytes: List<u8>) {
+  edit worker = @workers[slot]
+  if worker.process is not :running { return }
+
+  var unread = bytes
+  loop {
+    has_line = worker.lines.next_from_buffer(edit unread, false) catch _ { break }
+    if not has_line { return }
+    if protocol.parse_answer(worker.lines.line(), @length) is some(answer)
+        and worker.backlog.accept(answer) {
+      continue
+    }
+
+    if not replace(edit worker.has_strayed, true) {
+      Log.line("overlap-add: worker {slot + 1}: ignoring lines that answer no waiting chunk")
+    }
+  }
+
+  @give_up(slot, :endless_line)
+}
+
+fn Pool.give_up(edit self, slot: Int, loss: Loss) {
+  edit worker = @workers[slot]
+  if worker.process is not :running { return }
+  worker.process = :stopping
+  @children.stop(slot)
+  @blame(slot, loss)
+}
+
+fn Pool.note_exit(edit self, slot: Int, status: exec.ExitStatus) {
+  if replace(edit @workers[slot].process, :gone) is :running {
+    @blame(slot, match status {
+      :exited(code) => :exited(code)
+      :killed(signal) => :killed(signal)
+      :not_runnable | :failed(_) => :not_started
+      :needs_terminal => :needs_terminal
+      :timed_out | :too_large | :canceled => panic("only a worker that's stopping is cut short")
+    })
+  }
+
+  @feed(slot)
+}
+
+fn Pool.blame(edit self, slot: Int, loss: Loss) {
+  if not @workers[slot].backlog.abandon_process(loss) and loss is not :exited(0) {
+    Log.line(
+      "overlap-add: worker {slot + 1} owed nothing, but {system.unquoted_line(loss.reason())}"
+    )
+  }
+}
