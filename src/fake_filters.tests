@@ -1,0 +1,53 @@
+// Filters that run as workers on the simulated machine, and a way to run the command with them.
+import io
+import tasks
+
+// What `moody` does with a chunk depends on its start.
+pub const skips_at = 4
+pub const garbles_at = 10
+pub const crashes_at = 16
+pub const hangs_at = 22
+
+// A filter that depends on the whole chunk, and whose sums are seldom whole once normalized.
+pub fn smear(values: [Int]) -> List<Int> {
+  List.filled_by(values.size, i => values[values.size - 1 - i] * 3 + i)
+}
+
+fn answer(start: Int, values: [Int]) {
+  io.write_stdout("@{start} {values.map(value => "{value}").join(" ")}\n")
+}
+
+// Runs the filter with this name:
+// - `same` changes nothing, and `smear` applies that function.
+// - `moody` is like `smear`, but fails in a different way at each of the starts above.
+// - `stuck` never reads its input.
+pub fn run_filter(name: Str) -> u8 {
+  if name == "stuck" { _ = tasks.sleep(forever) }
+  serve(name) catch _ { 1 }
+}
+
+fn serve(name: Str) -> u8 {
+  var input = io.stdin()
+  while input.read_line() is some(line) {
+    numbers = line[1..].words().map(word => word.to_int() else panic("a request has integers"))
+    start = numbers[0]
+    values = numbers[1..]
+
+    // Workers then finish out of order.
+    _ = tasks.sleep(Duration.from_ms(start * 7 % 5))
+
+    if name == "moody" {
+      if start == skips_at { continue }
+      if start == crashes_at { return 3 }
+      if start == hangs_at { _ = tasks.sleep(forever) }
+      if start == garbles_at {
+        answer(start, values[1..])
+        continue
+      }
+    }
+
+    if name == "same" { answer(start, values) } else { answer(start, smear(values)) }
+  }
+
+  0
+}
