@@ -1,7 +1,9 @@
 // These tests run the real main, and its workers, on a simulated machine.
 import exec
+import tasks
 import server/scenarios { CommandResult, run_command, start_command }
-import ./fake_filters { run_filter }
+import ./fake_filters { crashes_at, garbles_at, hangs_at, run_filter, skips_at }
+import ./model
 
 const triangle = "--length 4 --hop 2 --window 0,1,2,1"
 
@@ -92,5 +94,99 @@ test "samples that can't be written become a gap" with scenarios {
     expect process.wait_for_exit(1m) == 3
     expect process.stderr()
       .starts_with("overlap-add: gap in samples 0 to 2: the run stopped early\n")
+  })
+}
+
+type Few = Int where 1 <= it <= 4
+type Shape = List<i8> where it.size <= 5
+type Recording = List<i32> where it.size <= 40
+
+// Any shape has even overlaps once it's been spread over a hop.
+fn even_window(shape: [i8], hop: Int) -> List<Int> {
+  var weights = List.filled(shape.size + hop, 0)
+  first = if shape.sum(part => Int(part)) == -1 { 2 } else { 1 }  // The sum can't be 0.
+  for at, part in [first] + shape.map(part => Int(part)) {
+    for offset in 0..hop { weights[at + offset] += part }
+  }
+
+  weights
+}
+
+fn window_options(weights: [Int], hop: Int) -> Text {
+  "--length {weights.size} --hop {hop} --window={weights.map(weight => "{weight}").join(",")}"
+}
+
+fn lines_of(recording: [Int]) -> Text { recording.map(sample => "{sample}\n").join("") }
+
+// A gap's reason depends on timing: a skip may only show when the worker times out or exits. So
+// does whether a worker was idle when it died. The pool's own tests cover the reasons.
+fn without_reasons(result: CommandResult) -> CommandResult {
+  gaps = result.stderr.lines().filter(line => not line.contains(", but no chunk was lost"))
+  CommandResult { ..result, stderr: gaps.map(line => "{line.cut_last(':').0}\n").join("") }
+}
+
+test "with any window, pool and failures, the result is the model's" (
+  shape: Shape,
+  hop: Few,
+  workers: Few,
+  queue: Few,
+  drawn: Recording,
+) with scenarios {
+  set_time_limit(120s)
+  recording = drawn.map(sample => Int(sample))
+  weights = even_window(shape, hop)
+
+  with_tool(() => {
+    options = "{window_options(weights, hop)} --workers {workers} --queue {queue}"
+    found = run_command("{options} moody", lines_of(recording))
+    expect without_reasons(found) == model.expected(recording, weights, hop, start => {
+      [skips_at, garbles_at, crashes_at, hangs_at].has(start)
+    })
+  })
+}
+
+test "a worker that doesn't read holds back the stream" with scenarios {
+  with_tool(() => {
+    process = start_command("--length 1 --hop 1 --window 1 --workers 2 --queue 3 stuck")
+    process.type_text("1\n2\n3\n4\n5\n6\n7\n8\nbad\n")
+
+    // Six chunks fill the queues, so the bad line isn't reached until two of them have timed out.
+    _ = tasks.sleep(100s)
+    expect process.exit_code() is none
+    expect process.wait_for_exit(30s) == 2
+    expect process.stderr() == """
+      overlap-add: gap in samples 0 to 0: the worker didn't answer in time
+      overlap-add: gap in samples 1 to 1: the worker didn't answer in time
+      overlap-add: gap in samples 0 to 7: the run stopped early
+      overlap-add: line 9 isn't a 32-bit integer
+
+      """
+  })
+}
+
+test "whatever fails, each sample is right or in a reported gap" with scenarios {
+  set_time_limit(120s)
+  recording = List.filled_by(9, i => i * i - 20)
+  with_tool(() => {
+    found =
+      simulate(() => run_command("{triangle} --workers 2 --queue 2 smear", lines_of(recording)))
+    expected = model.expected(recording, [0, 1, 2, 1], 2, start => {
+      found.stderr.contains("gap in samples {max(start - 2, 0)} to {min(start + 1, 8)}:")
+    })
+
+    // The simulation also fails the command's own streams and its first starts, or kills it.
+    match found.exit_code {
+      137 | 143 => expect expected.stdout.starts_with(found.stdout)
+      3 => {
+        expect expected.stdout.starts_with(found.stdout)
+        expect found.stderr.contains("gap in samples 0 to 8: the run stopped early\n")
+        expect found.stderr.contains("the output is incomplete")
+      }
+      2 => {
+        expect found.stdout == ""
+        expect found.stderr.contains("can't start smear") or found.stderr.contains("standard input")
+      }
+      else => expect without_reasons(found) == expected
+    }
   })
 }

@@ -191,8 +191,7 @@ fn Pool.note_exit(edit self, slot: Int, status: exec.ExitStatus) {
 
 fn Pool.blame(edit self, slot: Int, loss: Loss) {
   if not @workers[slot].backlog.abandon_process(loss) and loss is not :exited(0) {
-    Log.line(
-      "overlap-add: worker {slot + 1} owed nothing, but {system.unquoted_line(loss.reason())}"
-    )
+    reason = system.unquoted_line(loss.reason())
+    Log.line("overlap-add: {reason}, but no chunk was lost")
   }
 }
