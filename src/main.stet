@@ -2,7 +2,9 @@
 import cli
 import exec
 import io
+import sockets
 import system
+import tasks
 import ./output { Output, OutputLost }
 import ./pipeline { NotASample }
 import ./pool { CannotStart, Interrupted, Pool }
@@ -60,6 +62,7 @@ fn complain(ending: Ending, message: Str) -> Ending {
 
 fn run_and_report(options: Options) -> Ending {
   run(options) catch failure {
+    if tasks.is_canceled() { return complain(:cut_short, "interrupted") }
     match failure {
       BadWindow(e) => complain(:refused, e.message)
       CannotStart(e) => complain(:refused, "can't start {options.program.text()}: {e.reason}")
@@ -73,5 +76,9 @@ fn run_and_report(options: Options) -> Ending {
 
 fn main() -> u8 {
   options = cli.read<Options>("overlap-add") catch e { return cli.report(e) }
-  run_and_report(options).code
+
+  // A signal only cancels the run, so that the chunks on their way are still reported.
+  (ending, received) = sockets.until_signal([:int, :term, :hup], 5s, () => run_and_report(options))
+  if received is some(signal) { Signals.exit_with_signal(signal) }
+  ending.code
 }

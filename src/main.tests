@@ -97,6 +97,20 @@ test "samples that can't be written become a gap" with scenarios {
   })
 }
 
+test "so do the chunks that are on their way when a signal arrives" with scenarios {
+  waits_for_input = each(true, false)
+  with_tool(() => {
+    process = start_command("{triangle} stuck")
+    process.type_text("1\n2\n3\n4\n")
+    if not waits_for_input { process.close_input() }
+    _ = tasks.sleep(5s)
+    process.signal(:term)
+    expect process.wait_for_exit(1s) == 143
+    expect process.stderr()
+      == "overlap-add: gap in samples 0 to 3: the run stopped early\noverlap-add: interrupted\n"
+  })
+}
+
 type Few = Int where 1 <= it <= 4
 type Shape = List<i8> where it.size <= 5
 type Recording = List<i32> where it.size <= 40
