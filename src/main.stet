@@ -23,6 +23,7 @@ data Options {
   timeout: Timeout = 60s,  // how long to wait for a worker's next answer
   round: Bool,             // write the nearest integer in place of an exact fraction
   input: cli.File?,        // the recording, with an integer on each line (default: standard input)
+  gaps: cli.File?,         // where to list the gaps, as CSV
   program: cli.Setting,    // the filter, which answers each line "@START A B ..." with one like it
   arguments: cli.Rest,
 }
@@ -42,13 +43,20 @@ table Ending | code: u8 {
 // doesn't flush its answers would wait for input while we wait for it.
 fn default_queue(length: Count) -> Count { max(32768.ceil_div(length), 4) }
 
+fn would_overwrite_input(options: Options) -> Bool {
+  gaps = options.gaps else return false
+  options.input is some(input) and io.is_same_file(gaps.path(), input.path())
+}
+
 fn run(options: Options) -> Ending {
+  if would_overwrite_input(options) { return complain(:refused, "--gaps is one of the inputs") }
   plan = window.plan_for(options.window, options.length, options.hop)
   var input = io.reader_or_stdin(options.input?.path())
   var output = Output(plan.normalizer, options.round)
 
   command = exec.any_program(options.program.setting(), options.arguments.texts())
   var pool = Pool.start(command, options.workers, plan.length(), options.timeout)
+  if options.gaps is some(file) { output.list_gaps_in(file.path()) }
 
   queue = options.queue else default_queue(options.length)
   pipeline.run(plan, edit input, edit pool, edit output, max_in_flight: options.workers * queue)

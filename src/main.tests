@@ -1,7 +1,7 @@
 // These tests run the real main, and its workers, on a simulated machine.
 import exec
 import tasks
-import server/scenarios { CommandResult, run_command, start_command }
+import server/scenarios { CommandResult, read_file, run_command, start_command }
 import ./fake_filters { crashes_at, garbles_at, hangs_at, run_filter, skips_at }
 import ./model
 
@@ -46,6 +46,26 @@ test "a lost chunk is reported with its range, and its samples are nan" with sce
         stdout: "6\n4\n12\n10\nnan\nnan\n0\n",
         stderr: "overlap-add: gap in samples 4 to 5: the worker skipped the chunk\n",
       }
+  })
+}
+
+test "--gaps lists this run's gaps, and never replaces the recording" with scenarios {
+  with_tool(() => {
+    command = "--length 1 --hop 1 --window 1 --gaps gaps.csv moody"
+    expect run_command(command, "1\n".repeat(12)).exit_code == 1
+    expect read_file("gaps.csv") == """
+      first,last,reason
+      4,4,the worker skipped the chunk
+      10,10,the worker's answer isn't a whole chunk of integers
+
+      """
+
+    expect run_command(command, "1\n").exit_code == 0
+    expect read_file("gaps.csv") == "first,last,reason\n"
+
+    expect run_command("{triangle} --in in --gaps ./in same")
+      == refusal("--gaps is one of the inputs")
+    expect read_file("in") == "5\n-7\n9\n"
   })
 }
 
@@ -100,7 +120,7 @@ test "samples that can't be written become a gap" with scenarios {
 test "so do the chunks that are on their way when a signal arrives" with scenarios {
   waits_for_input = each(true, false)
   with_tool(() => {
-    process = start_command("{triangle} stuck")
+    process = start_command("{triangle} --gaps gaps.csv stuck")
     process.type_text("1\n2\n3\n4\n")
     if not waits_for_input { process.close_input() }
     _ = tasks.sleep(5s)
@@ -108,6 +128,7 @@ test "so do the chunks that are on their way when a signal arrives" with scenari
     expect process.wait_for_exit(1s) == 143
     expect process.stderr()
       == "overlap-add: gap in samples 0 to 3: the run stopped early\noverlap-add: interrupted\n"
+    expect read_file("gaps.csv") == "first,last,reason\n0,3,the run stopped early\n"
   })
 }
 

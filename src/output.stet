@@ -1,4 +1,6 @@
-// Where the results go: the samples to standard output, and the gaps to standard error.
+// Where the results go: the samples to standard output, and the gaps to standard error and to a
+// file of their own, if there is one.
+import file_changes
 import io
 import system
 import ./backlog { Loss }
@@ -12,6 +14,7 @@ pub type OutputLost { pub cause: io.Error }
 pub type Output {
   normalizer: Int,
   rounds: Bool,
+  gap_file: io.File? = none,
   text: Text = "",
   added_count: Size = 0,
   pub readonly written_count: Size = 0,  // the samples that have left in full
@@ -22,6 +25,13 @@ pub fn Output.new(normalizer: Int, rounds: Bool) -> Output {
   require normalizer != 0
 
   Output { normalizer, rounds }
+}
+
+// Starts a new list of gaps in this file, as CSV.
+pub fn Output.list_gaps_in(edit self, path: Path) {
+  file = file_changes.create(path)
+  file.add("first,last,reason\n")
+  @gap_file = file
 }
 
 pub fn Output.add(edit self, totals: [i128?]) {
@@ -40,4 +50,9 @@ pub fn Output.report(edit self, gap: Gap, loss: Loss) {
   @has_gaps = true
   reason = system.unquoted_line(loss.reason())
   Log.line("overlap-add: gap in samples {gap.first} to {gap.last}: {reason}")
+  if @gap_file is some(file) {
+    as_cleanup(() => file.add("{gap.first},{gap.last},{loss.reason()}\n")) catch cause {
+      fail OutputLost { cause }
+    }
+  }
 }

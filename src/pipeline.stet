@@ -30,7 +30,8 @@ pub fn run(
 
   var pipeline = Pipeline { cutter: Cutter(plan), mixer: Mixer(plan), tickets: Deque() }
   pipeline.stream(edit input, edit pool, edit output, max_in_flight) catch failure {
-    pipeline.finish(edit output)
+    // The first failure is the one to report, and the last gap gets logged either way.
+    pipeline.finish(edit output) catch _ {}
     fail failure
   }
 
