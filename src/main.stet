@@ -17,7 +17,8 @@ type Timeout = Duration where it > 0s, "has to be above 0s"
 data Options {
   length: Count,           // samples in a chunk
   hop: Count,              // samples from the start of one chunk to the next
-  window: Text,            // the window's integer weights, such as 0,1,2,1
+  window: Text?,           // the window's integer weights, such as 0,1,2,1
+  window_file: cli.File?,  // or a file that has them, between commas, spaces or line breaks
   workers: Count = 1,      // how many copies of PROGRAM to run
   queue: Count?,           // chunks in a worker's queue (default: 32768 samples' worth, at least 4)
   timeout: Timeout = 60s,  // how long to wait for a worker's next answer
@@ -26,7 +27,7 @@ data Options {
   gaps: cli.File?,         // where to list the gaps, as CSV
   program: cli.Setting,    // the filter, which answers each line "@START A B ..." with one like it
   arguments: cli.Rest,
-}
+} where (window is none) != (window_file is none), "give either --window or --window-file"
 
 Options is cli.Cli {
   window as "--window WEIGHTS", input as "--in FILE", program as "PROGRAM", arguments as "ARGUMENTS"
@@ -45,12 +46,18 @@ fn default_queue(length: Count) -> Count { max(32768.ceil_div(length), 4) }
 
 fn would_overwrite_input(options: Options) -> Bool {
   gaps = options.gaps else return false
-  options.input is some(input) and io.is_same_file(gaps.path(), input.path())
+  (options.input is some(input) and io.is_same_file(gaps.path(), input.path()))
+    or (options.window_file is some(file) and io.is_same_file(gaps.path(), file.path()))
+}
+
+fn read_window(options: Options) -> Text {
+  if options.window_file is some(file) { return io.read_text(file.path()) }
+  options.window else panic("there's a window or a file of one")
 }
 
 fn run(options: Options) -> Ending {
   if would_overwrite_input(options) { return complain(:refused, "--gaps is one of the inputs") }
-  plan = window.plan_for(options.window, options.length, options.hop)
+  plan = window.plan_for(read_window(options), options.length, options.hop)
   var input = io.reader_or_stdin(options.input?.path())
   var output = Output(plan.normalizer, options.round)
 

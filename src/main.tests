@@ -1,7 +1,7 @@
 // These tests run the real main, and its workers, on a simulated machine.
 import exec
 import tasks
-import server/scenarios { CommandResult, read_file, run_command, start_command }
+import server/scenarios { CommandResult, read_file, run_command, start_command, write_file }
 import ./fake_filters { crashes_at, garbles_at, hangs_at, run_filter, skips_at }
 import ./model
 
@@ -66,6 +66,19 @@ test "--gaps lists this run's gaps, and never replaces the recording" with scena
     expect run_command("{triangle} --in in --gaps ./in same")
       == refusal("--gaps is one of the inputs")
     expect read_file("in") == "5\n-7\n9\n"
+  })
+}
+
+test "the window can come from a file" with scenarios {
+  with_tool(() => {
+    write_file("weights", "0, 1\r\n2 1\n")
+    options = "--length 4 --hop 2 --in in --window-file weights"
+    expect run_command("{options} smear") == CommandResult { stdout: "1\n29\n-19/2\n" }
+    expect run_command("{options} --gaps weights same") == refusal("--gaps is one of the inputs")
+    for wrong in ["{options} --window 0,1,2,1 same", "--length 4 --hop 2 same"] {
+      result = run_command(wrong)
+      expect result.exit_code == 2 and result.stderr.contains("either --window or --window-file")
+    }
   })
 }
 
