@@ -1,0 +1,26 @@
+#!/bin/sh
+# Runs long recordings and long chunks through the built program, $PROGRAM, with real pipes.
+set -eu
+
+# Writes a triangular window of this length to the file `window`.
+triangle() {
+  { seq 0 $(($1 / 2)); seq $(($1 / 2 - 1)) -1 1; } > window
+}
+
+# Ten minutes at 48 kHz.
+triangle 1024
+recording() { seq -14400000 14399999; }
+found=$(recording | "$PROGRAM" --length 1024 --hop 512 --window-file window --workers 4 cat | cksum)
+[ "$found" = "$(recording | cksum)" ]
+
+# Each chunk is far larger than a pipe, and cat answers before it has read the whole of one.
+triangle 262144
+seq 1 2000000 > in
+"$PROGRAM" --length 262144 --hop 131072 --window-file window --workers 2 --in in cat > out
+cmp in out
+
+# A reader that's slower than the timeout causes no gaps.
+triangle 1024
+"$PROGRAM" --length 1024 --hop 512 --window-file window --timeout 3s --in in cat \
+  | { sleep 5; cat; } > out
+cmp in out
