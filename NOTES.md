@@ -3,7 +3,7 @@
 ## Open questions about the spec
 - **What happens at the start of the recording?** The spec wants starts that begin at zero, and the
   same window sum at every sample. If the first chunk began at the first sample, fewer windows would
-  overlap the early samples than the rest, and a window that begins with 0 would erase the first one.
+  overlap the early samples than the rest, and a window that begins with 0 would erase the first.
   So the recording gets a lead-in of `length - hop` silent samples, and starts count from the
   beginning of that. Silence also fills out the last chunks. Neither is in the output, and gaps are
   named by the recording's own sample numbers.
@@ -21,3 +21,22 @@
 5. A sample in a gap never looks like a measurement: it is neither zero nor a partial sum.
 6. A slow worker holds the stream back. Nothing is dropped for it, and memory doesn't grow with the
    length of the recording.
+
+## Other rules
+- A gap covers all of its chunk, even where the weight is 0, since a filter can move sound there.
+  The gaps of neighboring chunks may overlap, and are listed separately, in order.
+- A fraction's denominator is the size of the constant. It isn't reduced.
+- If a run stops early, for a bad sample, a failed write or a signal, all that was sent and not yet
+  written is reported as one last gap. The output has no `nan` lines for it, and just ends.
+- A blank line in the recording is refused, and so is one of over 4,096 bytes.
+- An answer with the right label and anything else wrong makes that chunk a gap, and the worker
+  carries on. So a filter can decline a chunk by answering with just its label.
+- An answer to a later chunk makes gaps of the worker's earlier ones.
+- A worker's line that answers no waiting chunk is ignored, with one warning for each worker. So is
+  a last line with no ending, without the warning, since it may have been cut short.
+- A worker whose line passes 64 bytes a sample, plus 1,024, is replaced as if it had crashed.
+- The timeout only runs while the command is waiting for that worker.
+- A worker is replaced however often it fails, and each failure costs at most one chunk.
+- A worker that fails, or doesn't exit, when it owes nothing gets a warning. Its answers stand, and
+  the exit code doesn't change.
+- Workers share the command's standard error, and whatever they start is killed when they end.
