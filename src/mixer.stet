@@ -88,9 +88,7 @@ pub fn Mixer.settle(edit self, take ticket: Ticket, answer: List<Int>?) -> Settl
   }
 
   Ticket { span: chunk } = take ticket
-  spec before = @answers
   @answers = proof_only(@answers + [answer])
-  prove @answers[..before.size] == before
 
   var gap: Gap? = none
   if answer is some(values) {
@@ -100,7 +98,6 @@ pub fn Mixer.settle(edit self, take ticket: Ticket, answer: List<Int>?) -> Settl
     gap = Gap { first: chunk.first, last: chunk.end - 1 }
   }
 
-  prove every i, sum in @sums { sum == total(@plan, @answers, chunk.start + i) }
   prove every i in 0..@plan.length() {
     is_lost(@plan, @answers, chunk.start + i) == (chunk.start + i < @lost_until)
   } by {
@@ -113,12 +110,6 @@ pub fn Mixer.settle(edit self, take ticket: Ticket, answer: List<Int>?) -> Settl
   totals: List<i128?> = List.filled_by(max(to - from, 0), i => {
     if from + i < @lost_until { none } else { some(@sums[from + i - chunk.start]) }
   })
-
-  prove every i in @plan.lead_in()..@plan.length() {
-    total(@plan, @answers, @next_start + i) == 0
-  } by {
-    nothing_lies_ahead(@plan, @answers, @next_start + i)
-  }
 
   @sums.remove_range(0, @plan.hop)
   @sums.grow_by(@plan.hop, 0)
@@ -133,15 +124,6 @@ proof fn losses_are_contiguous(plan: Plan, answers: [List<Int>?], position: Int)
 
   if answers.size > 0 {
     losses_are_contiguous(plan, answers[..answers.size - 1], position)
-  }
-}
-
-proof fn nothing_lies_ahead(plan: Plan, answers: [List<Int>?], position: Int) {
-  require position >= answers.size * plan.hop + plan.lead_in()
-  claim total(plan, answers, position) == 0
-
-  if answers.size > 0 {
-    nothing_lies_ahead(plan, answers[..answers.size - 1], position)
   }
 }
 

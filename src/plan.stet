@@ -29,6 +29,7 @@ fn overlap_sum(weights: [Weight], hop: Hop, offset: Size) -> Int {
 
   var sum = 0, at: Int = offset
   while at < weights.size {
+    // What's been added and what's left make up the whole sum.
     invariant at >= 0 and sum + strided_sum(weights, hop, at) == strided_sum(weights, hop, offset)
 
     sum += weights[at]
@@ -47,10 +48,7 @@ pub fn Plan.new(take weights: List<Weight>, hop: Hop) -> Plan {
 
   claim if succeeds { result.weights == old weights and result.hop == hop }
 
-  if hop > weights.size {
-    prove strided_sum(weights, hop, hop - 1) == 0
-    fail Refusal.hop_too_long
-  }
+  if hop > weights.size { fail Refusal.hop_too_long }
 
   first_sum = overlap_sum(weights, hop, 0)
   for offset in 1..hop {
@@ -106,8 +104,6 @@ pub proof fn chunks_cover_every_sample(plan: Plan, sample_count: Size, sample: S
 pub proof fn windows_sum_to_normalizer(plan: Plan, sample_count: Size, sample: Size) {
   require sample < sample_count
   claim plan.window_sum(plan.chunk_count(sample_count), plan.lead_in() + sample) == plan.normalizer
-
-  prove plan.chunk_count(sample_count) * plan.hop >= plan.lead_in() + sample_count
 
   window_sum_is_complete(plan, plan.chunk_count(sample_count), plan.lead_in() + sample)
 }
