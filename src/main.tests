@@ -145,6 +145,45 @@ test "so do the chunks that are on their way when a signal arrives" with scenari
   })
 }
 
+// Its output is too long to be held back, so some of it is written before the recording ends.
+fn long_recording() -> List<Int> { List.filled_by(8000, i => 1_000_000_000 + i) }
+
+fn flat_window(length: Int, hop: Int) -> Text { window_options(List.filled(length, 1), hop) }
+
+type Stop = bad_sample | signal | closed_output
+
+test "if some output has been written, the last gap begins just where it ends" with scenarios {
+  stop = each(Stop.all)
+  recording = long_recording()
+  with_tool(() => {
+    process = start_command("{flat_window(200, 100)} --workers 2 --queue 2 --gaps gaps.csv same")
+    process.type_text(lines_of(recording))
+    _ = tasks.sleep(5s)
+
+    match stop {
+      :bad_sample => process.type_text("x\n")
+      :signal => process.signal(:term)
+      :closed_output => {
+        process.close_output()
+        process.close_input()
+      }
+    }
+
+    expect process.wait_for_exit(1m) == match stop {
+      :bad_sample => 2
+      :signal => 143
+      :closed_output => 3
+    }
+
+    written = process.stdout().count("\n")
+    expect 0 < written < recording.size
+    expect process.stdout() == lines_of(recording[..written])
+    expect process.stderr().lines().filter(line => line.contains("gap in"))
+      == ["overlap-add: gap in samples {written} to 7999: the run stopped early"]
+    expect read_file("gaps.csv") == "first,last,reason\n{written},7999,the run stopped early\n"
+  })
+}
+
 type Few = Int where 1 <= it <= 4
 type Shape = List<i8> where it.size <= 5
 type Recording = List<i32> where it.size <= 40

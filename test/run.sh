@@ -22,6 +22,17 @@ cmp in out
 expect_exit 0 --workers 2 sed -e ''
 cmp in out
 
+# A run that stops early has a last gap, which begins just where the output ends.
+{ seq 1 100000; echo x; } > in
+expect_exit 2 cat
+written=$(($(wc -l < out)))
+[ "$written" -gt 0 ]
+seq 1 "$written" | cmp - out
+diff - err <<END
+overlap-add: gap in samples $written to 99999: the run stopped early
+overlap-add: line 100001 isn't a 32-bit integer
+END
+
 # A crash and a hang each cost one chunk, and the hung worker's own child is killed with it.
 seq 1 12 > in
 cat > worker <<'END'
