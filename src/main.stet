@@ -42,7 +42,13 @@ table Ending | code: u8 {
 
 // The default is more text than a worker's own buffers are likely to hold. With less, one that
 // doesn't flush its answers would wait for input while we wait for it.
-fn default_queue(length: Count) -> Count { max(32768.ceil_div(length), 4) }
+fn default_queue(length: Count) -> Count {
+  // It's what --help says, and not a chunk more, since the queues are most of the memory.
+  claim result >= 4 and result * length >= 32768
+  claim result == 4 or (result - 1) * length < 32768
+
+  max(32768.ceil_div(length), 4)
+}
 
 fn would_overwrite_input(options: Options) -> Bool {
   gaps = options.gaps else return false

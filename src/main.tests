@@ -251,6 +251,19 @@ test "a worker that doesn't read holds back the stream" with scenarios {
   })
 }
 
+test "so it does by default, once its queue has 32768 samples' worth" with scenarios {
+  with_tool(() => {
+    write_file("in", "1\n".repeat(40_000))
+    process = start_command("{flat_window(1024, 1024)} --in in stuck")
+    _ = tasks.sleep(5s)
+    process.signal(:term)
+    expect process.wait_for_exit(1s) == 143
+
+    // The last gap shows how much was read: 32 chunks in the queue, and one that waits for room.
+    expect process.stderr().starts_with("overlap-add: gap in samples 0 to 33791: the run stopped")
+  })
+}
+
 test "whatever fails, each sample is right or in a reported gap" with scenarios {
   set_time_limit(120s)
   recording = List.filled_by(9, i => i * i - 20)

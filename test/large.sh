@@ -24,3 +24,14 @@ triangle 1024
 "$PROGRAM" --length 1024 --hop 512 --window-file window --timeout 3s --in in cat \
   | { sleep 5; cat; } > out
 cmp in out
+
+# What's held doesn't grow with the recording. A bad sample ends each run, so its last gap is all
+# that had been read and not yet written. That's at most the queues and 64 KB of output.
+for count in 300000 3000000; do
+  code=0
+  { seq 1 $count; echo x; } \
+    | "$PROGRAM" --length 1024 --hop 512 --window-file window --workers 2 cat > out 2> err || code=$?
+  [ "$code" = 2 ]
+  held=$((count - $(wc -l < out)))
+  if [ "$held" -gt 50000 ]; then echo "$held of $count samples were held"; exit 1; fi
+done
