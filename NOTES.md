@@ -27,7 +27,9 @@
   The gaps of neighboring chunks may overlap, and are listed separately, in order.
 - A fraction's denominator is the size of the constant. It isn't reduced.
 - If a run stops early, for a bad sample, a failed write or a signal, all that was sent and not yet
-  written is reported as one last gap. The output has no `nan` lines for it, and just ends.
+  written is reported as one last gap. The output has no `nan` lines for it, and just ends, with a
+  whole line. Only a write that a disk or a terminal takes in part can leave more: under 4,096 bytes
+  of that gap's first samples, the last of them perhaps cut short. The gap is what counts.
 - A blank line in the recording is refused, and so is one of over 4,096 bytes.
 - An answer with the right label and anything else wrong makes that chunk a gap, and the worker
   carries on. So a filter can decline a chunk by answering with just its label.

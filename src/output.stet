@@ -9,6 +9,11 @@ import ./samples
 
 const flush_bytes = 64 << 10
 
+// A pipe takes this much whole or not at all. A signal could tear a longer write, and leave part of
+// a number that looks like a sample. A flush makes such writes in a burst, since spacing them out
+// wakes the reader for each one, which is far slower.
+const max_write_bytes = 4096
+
 pub type OutputLost { pub cause: io.Error }
 
 pub type Output {
@@ -16,7 +21,7 @@ pub type Output {
   rounds: Bool,
   gap_file: io.File? = none,
   text: Text = "",
-  added_count: Size = 0,
+  written_bytes: Size = 0,               // how much of `text` has left
   pub readonly written_count: Size = 0,  // the samples that have left in full
   pub readonly has_gaps: Bool = false,
 } where normalizer != 0
@@ -36,14 +41,22 @@ pub fn Output.list_gaps_in(edit self, path: Path) {
 
 pub fn Output.add(edit self, totals: [i128?]) {
   samples.write(edit @text, totals, @normalizer, @rounds)
-  @added_count += totals.size
   if @text.size >= flush_bytes { @flush() }
 }
 
 pub fn Output.flush(edit self) {
-  io.write_stdout(@text) catch cause { fail OutputLost { cause } }
+  while @written_bytes < @text.size { @write_some_lines() }
   @text.clear()
-  @written_count = @added_count
+  @written_bytes = 0
+}
+
+fn Output.write_some_lines(edit self) {
+  most = @text.bytes[@written_bytes..].first_items(max_write_bytes)
+  last = most.find_last('\n') else panic("a line is far shorter than a write")
+  piece = most[..last + 1]
+  io.write_stdout(piece) catch cause { fail OutputLost { cause } }
+  @written_count += piece.count(byte => byte == '\n')
+  @written_bytes += piece.size
 }
 
 pub fn Output.report(edit self, gap: Gap, loss: Loss) {
