@@ -30,6 +30,9 @@
   written is reported as one last gap. The output has no `nan` lines for it, and just ends, with a
   whole line. Only a write that a disk or a terminal takes in part can leave more: under 4,096 bytes
   of that gap's first samples, the last of them perhaps cut short. The gap is what counts.
+- A failed write to the `--gaps` file stops the run, and any part of that row is taken back. If the
+  last gap can't be listed, a message says so, and the exit code is still that of the first failure.
+  A file that can't be created is a bad option. Like the output, the list isn't synced to the disk.
 - A blank line in the recording is refused, and so is one of over 4,096 bytes.
 - An answer with the right label and anything else wrong makes that chunk a gap, and the worker
   carries on. So a filter can decline a chunk by answering with just its label.

@@ -1,7 +1,9 @@
 // These tests run the real main, and its workers, on a simulated machine.
 import exec
 import tasks
-import server/scenarios { CommandResult, read_file, run_command, start_command, write_file }
+import server/scenarios {
+  CommandResult, main_host, read_file, run_command, start_command, write_file,
+}
 import ./fake_filters { crashes_at, garbles_at, hangs_at, run_filter, skips_at }
 import ./model
 
@@ -287,6 +289,69 @@ test "whatever fails, each sample is right or in a reported gap" with scenarios 
         expect found.stderr.contains("can't start smear") or found.stderr.contains("standard input")
       }
       else => expect without_reasons(found) == expected
+    }
+  })
+}
+
+const listing_gaps = "--length 1 --hop 1 --window 1 --queue 2 --gaps gaps.csv moody"
+
+// The list that --gaps should hold, which has the gaps that were reported on standard error.
+fn list_of_gaps(stderr: Str) -> Text {
+  var list = "first,last,reason\n"
+  for line in stderr.lines() {
+    gap = line.strip_prefix("overlap-add: gap in samples ") else continue
+    (range, some(reason)) = gap.cut_text(": ") else panic("a gap has a reason")
+    list.add("{range.replace(" to ", ",")},{reason}\n")
+  }
+
+  list
+}
+
+test "wherever the disk fills up, the list has whole rows, and the run says if it lacks any"
+    with scenarios {
+  set_time_limit(120s)
+  room = each(0..=136)
+  has_bad_sample = each(false, true)
+  with_tool(() => {
+    main_host().edit_disk(disk => disk.free_bytes = room)
+    found = run_command(listing_gaps, "1\n".repeat(15) + if has_bad_sample { "x\n" } else { "" })
+    list = read_file("gaps.csv") else ""
+    reported = list_of_gaps(found.stderr)
+
+    expect list.is_empty() or list.ends_with("\n")
+    expect list.lines().all(row => reported.lines().has(row))
+    expect found.stderr.contains("is incomplete: \"gaps.csv\"") == (list != reported)
+
+    // The header and the two lost chunks' rows take 109 bytes.
+    expect found.exit_code == if room < 109 { 3 } else if has_bad_sample { 2 } else { 1 }
+  })
+}
+
+test "whatever the disk does, the list has each gap, or else the run says so" with scenarios {
+  set_time_limit(120s)
+  with_tool(() => {
+    write_file("in", "1\n".repeat(12))
+    found = simulate(only: [:error], () => run_command("--in in {listing_gaps}"))
+    list = read_file("gaps.csv") else ""
+    reported = list_of_gaps(found.stderr)
+
+    // If the disk won't even take back part of a row, that part has to be the end of the list.
+    rows = list.split('\n').list()
+    expect rows[..rows.size - 1].all(row => reported.lines().has(row))
+    expect reported.lines().any(row => row.starts_with(rows[rows.size - 1]))
+
+    match found.exit_code {
+      1 => {
+        expect list == reported
+        expect found.stdout.lines()
+          == List.filled_by(12, i => if list.contains("\n{i},{i},") { "nan" } else { "3" })
+      }
+      2 | 3 => {
+        expect found.stdout == "" or found.exit_code == 3
+        never_began = list == "" and not found.stderr.contains("gap in")
+        expect list == reported or never_began or found.stderr.contains("incomplete: \"gaps.csv\"")
+      }
+      else => panic("the run ended with {found.exit_code}")
     }
   })
 }

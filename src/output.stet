@@ -34,9 +34,8 @@ pub fn Output.new(normalizer: Int, rounds: Bool) -> Output {
 
 // Starts a new list of gaps in this file, as CSV.
 pub fn Output.list_gaps_in(edit self, path: Path) {
-  file = file_changes.create(path)
-  file.add("first,last,reason\n")
-  @gap_file = file
+  @gap_file = file_changes.create(path)
+  add_row(edit @gap_file, "first,last,reason\n")
 }
 
 pub fn Output.add(edit self, totals: [i128?]) {
@@ -63,9 +62,19 @@ pub fn Output.report(edit self, gap: Gap, loss: Loss) {
   @has_gaps = true
   reason = system.unquoted_line(loss.reason())
   Log.line("overlap-add: gap in samples {gap.first} to {gap.last}: {reason}")
-  if @gap_file is some(file) {
-    as_cleanup(() => file.add("{gap.first},{gap.last},{loss.reason()}\n")) catch cause {
-      fail OutputLost { cause }
-    }
+  as_cleanup(() => add_row(edit @gap_file, "{gap.first},{gap.last},{loss.reason()}\n"))
+}
+
+// A write that fails may leave part of the row, which would run into the next and name the wrong
+// samples. So that part is cut off, and if it can't be, the list ends there.
+fn add_row(edit list: io.File?, row: Str) {
+  file = list.take() else return
+  size = file.size() catch cause { fail OutputLost { cause } }
+  file.write_at(size, row) catch cause {
+    file.resize(size) catch _ { fail OutputLost { cause } }
+    list = file
+    fail OutputLost { cause }
   }
+
+  list = file
 }

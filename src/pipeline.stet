@@ -30,8 +30,11 @@ pub fn run(
 
   var pipeline = Pipeline { cutter: Cutter(plan), mixer: Mixer(plan), tickets: Deque() }
   pipeline.stream(edit input, edit pool, edit output, max_in_flight) catch failure {
-    // The first failure is the one to report, and the last gap gets logged either way.
-    pipeline.finish(edit output) catch _ {}
+    // The first failure sets the exit code, and the last gap gets logged either way.
+    pipeline.finish(edit output) catch lost {
+      Log.line("overlap-add: the list of gaps is incomplete: {lost.cause}")
+    }
+
     fail failure
   }
 
