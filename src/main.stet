@@ -53,7 +53,13 @@ fn default_queue(length: Count) -> Count {
 fn would_overwrite_input(options: Options) -> Bool {
   gaps = options.gaps else return false
   (options.input is some(input) and io.is_same_file(gaps.path(), input.path()))
+    or (options.input is none and is_redirected(gaps.path(), "/dev/stdin"))
     or (options.window_file is some(file) and io.is_same_file(gaps.path(), file.path()))
+}
+
+// Whether the shell has tied this stream to the file. Sharing a terminal or a pipe does no harm.
+fn is_redirected(file: Path, stream: Path) -> Bool {
+  io.stat(file) is some(stat) and stat.kind is :file and io.is_same_file(file, stream)
 }
 
 fn read_window(options: Options) -> Text {
@@ -63,6 +69,10 @@ fn read_window(options: Options) -> Text {
 
 fn run(options: Options) -> Ending {
   if would_overwrite_input(options) { return complain(:refused, "--gaps is one of the inputs") }
+  if options.gaps is some(file) and is_redirected(file.path(), "/dev/stdout") {
+    return complain(:refused, "--gaps is the file that the samples go to")
+  }
+
   plan = window.plan_for(read_window(options), options.length, options.hop)
   var input = io.reader_or_stdin(options.input?.path())
   var output = Output(plan.normalizer, options.round)

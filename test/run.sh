@@ -52,5 +52,15 @@ overlap-add: gap in samples 8 to 11: the worker didn't answer in time
 END
 if kill -0 "$(cat sleeper)" 2> /dev/null; then echo "the worker's child survived"; exit 1; fi
 
+# The list of gaps can't replace a recording or an output that the shell has opened.
+expect_exit 2 --gaps in cat
+grep -q 'is one of the inputs' err
+seq 1 12 | cmp - in
+expect_exit 2 --gaps out cat
+grep -q 'is the file that the samples go to' err
+expect_exit 0 --gaps gaps.csv cat
+expect_exit 0 --gaps gaps.csv cat
+"$PROGRAM" --length 1 --hop 1 --window 1 --gaps /dev/null cat < /dev/null > /dev/null
+
 expect_exit 2 ./missing
 grep -q 'no such file or folder' err
