@@ -15,4 +15,5 @@ fn written(totals: [i128?], normalizer: Int, rounds: Bool = false) -> Text {
 expect written([8, -8, 0, none, 6, -1], 4) == "2\n-2\n0\nnan\n6/4\n-1/4\n"
 expect written([8, 6, -1], -4) == "-2\n-6/4\n1/4\n"
 expect written([1, 2, 3, 6, -2, -6, -7, none], 4, rounds: true) == "0\n0\n1\n2\n0\n-2\n-2\nnan\n"
+expect written([1, 2, 3, 6, -2, -6, -7], -4, rounds: true) == "0\n0\n-1\n-2\n0\n2\n2\n"
 expect written([i128(Int.max_value()) * 4], 2) == "18446744073709551614\n"
