@@ -1,6 +1,6 @@
 // One worker's queue of chunks, and the rules for what becomes of each. It outlives the worker's
 // process, so a crash loses only the chunk that was being worked on.
-import ./protocol { Answer }
+import ./protocol { Answer, request_line }
 
 // Why a chunk never made it into the output.
 pub type Loss =
@@ -32,17 +32,54 @@ pub type Outcome = answered(List<Int>) | lost(Loss)
 
 type Request { start: Size, line: Text }
 
+// A chunk as it was given to a worker's queue.
+pub data Queued { start: Size, values: List<Int> }
+
 // Each chunk that's pushed gets one outcome, and they come out in the same order.
 pub type Backlog {
+  pub readonly pushed: ProofOnly<List<Queued>> = proof_only([]),    // every chunk so far
+  pub readonly decided: ProofOnly<List<Outcome>> = proof_only([]),  // the oldest ones' outcomes
+  pub readonly accepted: ProofOnly<List<Answer>> = proof_only([]),  // every answer that was owed
   outcomes: Deque<(Size, Outcome)> = Deque(),
   unanswered: Deque<Request> = Deque(),
-  sent_count: Size = 0,  // how many of `unanswered` the current process has been given
+  pub readonly sent_count: Size = 0,  // how many of `unanswered` the current process has been given
+}
+  // A chunk is in just one place: popped, waiting to be popped, or unanswered.
+  claim @outcomes.size <= @decided.size and @decided.size + @unanswered.size == @pushed.size
+  claim @sent_count <= @unanswered.size
+  claim every i, request in @unanswered {
+    chunk = @pushed[@decided.size + i]
+    request.start == chunk.start and request.line == request_line(chunk.start, chunk.values)
+  }
+  claim every i, entry in @outcomes {
+    index = @decided.size - @outcomes.size + i
+    entry.0 == @pushed[index].start and entry.1 == @decided[index]
+  }
+  // No chunk gets another's answer.
+  claim every i, outcome in @decided { is_own(outcome, @pushed[i].start, @accepted) }
+
+// Whether an outcome is a loss, or else one of these answers that has the chunk's own label.
+pub spec fn is_own(outcome: Outcome, start: Int, answers: [Answer]) -> Bool {
+  match outcome {
+    :answered(values) => any answer in answers { answer.start == start and answer.values == values }
+    :lost(_) => true
+  }
 }
 
-pub fn Backlog.new() -> Backlog { Backlog {} }
+pub spec fn Backlog.popped_count(self) -> Int { @decided.size - @outcomes.size }
+
+pub fn Backlog.new() -> Backlog {
+  claim result.pushed.size == 0 and result.accepted.size == 0
+
+  Backlog {}
+}
 
 pub fn Backlog.push(edit self, start: Size, values: [Int]) {
+  claim @pushed == old @pushed + [Queued { start, values }]
+  claim @decided == old @decided and @popped_count() == old @popped_count()
+
   @unanswered.push_back(Request { start, line: protocol.request(start, values) })
+  @pushed = proof_only(@pushed + [Queued { start, values }])
 }
 
 pub fn Backlog.has_unsent(self) -> Bool { @sent_count < @unanswered.size }
@@ -55,21 +92,47 @@ pub fn Backlog.send_each(edit self, send: fn(Str) -> Bool) {
 // Returns false, and changes nothing, if the process doesn't owe this answer. A worker answers in
 // order, so the chunks before this one were skipped.
 pub fn Backlog.accept(edit self, take answer: Answer) -> Bool {
+  spec oldest = old @decided.size
+  claim result == any i in oldest..oldest + old @sent_count { @pushed[i].start == old answer.start }
+  claim if not result { self == old self }
+  claim @pushed == old @pushed and @popped_count() == old @popped_count()
+  claim if result {
+    last = @decided.size - 1
+    @accepted == old @accepted + [old answer]
+      and @decided.size + @sent_count == oldest + old @sent_count
+      and last >= oldest
+      and @decided[..oldest] == old @decided
+      and @pushed[last].start == old answer.start
+      and @decided[last] == outcome_of(old answer)
+      and every i in oldest..last {
+        @pushed[i].start != old answer.start and @decided[i] == :lost(:skipped)
+      }
+  }
+
   var skipped = 0
   while skipped < @sent_count and @unanswered[skipped].start != answer.start { skipped += 1 }
   if skipped == @sent_count { return false }
 
+  @accepted = proof_only(@accepted + [answer])
+  @sent_count -= skipped + 1
   for _ in 0..skipped { @decide_oldest(:lost(:skipped)) }
   @decide_oldest(
     if take answer.values is some(values) { :answered(values) } else { :lost(:bad_answer) }
   )
-  @sent_count -= skipped + 1
   true
+}
+
+spec fn outcome_of(answer: Answer) -> Outcome {
+  if answer.values is some(values) { :answered(values) } else { :lost(:bad_answer) }
 }
 
 // Gives up on the process. Its oldest chunk is lost, since that may be what broke it, and so a run
 // always moves on. The rest are to be sent again. Returns false if it owed nothing.
 pub fn Backlog.abandon_process(edit self, loss: Loss) -> Bool {
+  claim result == (old @decided.size < @pushed.size)
+  claim @decided == if result { old @decided + [Outcome.lost(loss)] } else { old @decided }
+  claim @sent_count == 0 and @pushed == old @pushed and @popped_count() == old @popped_count()
+
   @sent_count = 0
   if @unanswered.is_empty() { return false }
   @decide_oldest(:lost(loss))
@@ -77,6 +140,11 @@ pub fn Backlog.abandon_process(edit self, loss: Loss) -> Bool {
 }
 
 fn Backlog.decide_oldest(edit self, take outcome: Outcome) {
+  proved require @sent_count < @unanswered.size
+  proved require is_own(outcome, @pushed[@decided.size].start, @accepted)
+  claim @decided == old @decided + [old outcome] and @popped_count() == old @popped_count()
+
+  @decided = proof_only(@decided + [outcome])
   request = @unanswered.pop_front() else panic("a chunk is unanswered")
   @outcomes.push_back((request.start, outcome))
 }
@@ -84,4 +152,15 @@ fn Backlog.decide_oldest(edit self, take outcome: Outcome) {
 pub fn Backlog.has_outcome(self) -> Bool { not @outcomes.is_empty() }
 
 // Removes the oldest chunk, if its outcome is known, and returns its start and that outcome.
-pub fn Backlog.pop(edit self) -> (Size, Outcome)? { @outcomes.pop_front() }
+pub fn Backlog.pop(edit self) -> (Size, Outcome)? {
+  spec oldest = old @popped_count()
+  claim (result is not none) == (oldest < @decided.size)
+  claim if result is some(entry) {
+    entry.0 == @pushed[oldest].start and entry.1 == @decided[oldest]
+  }
+
+  claim @popped_count() == if result is none { oldest } else { oldest + 1 }
+  claim @pushed == old @pushed and @decided == old @decided
+
+  @outcomes.pop_front()
+}

@@ -8,7 +8,13 @@
 // `values` is none if the rest of the line isn't a whole chunk.
 pub data Answer { start: Int, values: List<Int>? }
 
+pub spec fn request_line(start: Int, values: [Int]) -> [u8] {
+  ['@'] + signed_decimal(start) + values.flat_map(value => [' '] + signed_decimal(value)) + ['\n']
+}
+
 pub fn request(start: Size, values: [Int]) -> Text {
+  claim result == request_line(start, values)
+
   var line = "@{start}"
   for value in values {
     line.push(' ')
@@ -21,7 +27,24 @@ pub fn request(start: Size, values: [Int]) -> Text {
 
 // Returns none for a line that has no label.
 pub fn parse_answer(line: [u8], length: Size) -> Answer? {
-  claim if result is some(answer) and answer.values is some(values) { values.size == length }
+  spec all = line.word_list()
+  claim if result is some(answer) {
+    all.size > 0 and all[0].starts_with("@") and parsed_int(all[0][1..]) == answer.start
+  }
+
+  claim if result is some(answer) and answer.values is some(values) {
+    values.size == length
+      and all.size == length + 1
+      and every i, value in values { parsed_int(all[i + 1]) == value }
+  }
+
+  // A good answer is never turned down.
+  claim if all.size == length + 1
+      and all[0].starts_with("@")
+      and all[0][1..].to_int() is not none
+      and (every word in all[1..] { word.to_int() is not none }) {
+    result is some(answer) and answer.values is not none
+  }
 
   var words = line.words()
   label = try words.next()
@@ -30,6 +53,10 @@ pub fn parse_answer(line: [u8], length: Size) -> Answer? {
   var values = List<Int>()
   values.reserve(length)
   for word in copy words {
+    // There's a value for each word so far. Saying so saves the prover a long search.
+    invariant values.size < all.size and _rest.remaining() == all[values.size + 1..]
+    invariant every i, value in values { parsed_int(all[i + 1]) == value }
+
     values.push(word.to_int() else return Answer { start, values: none })
   }
 
