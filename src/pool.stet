@@ -4,7 +4,7 @@ import exec
 import streams { LineReader }
 import system
 import tasks
-import ./backlog { Backlog, Loss, Outcome }
+import ./backlog { Backlog, Loss, Outcome, Queued, is_own }
 import ./protocol
 
 // Keeps a worker's pipe topped up. The lines beyond this wait in its backlog.
@@ -25,13 +25,36 @@ type Worker {
 
 pub type Pool {
   command: Command,
-  length: Size,
+  pub readonly length: Size,
   timeout: Duration,
   children: Children<Int>,
-  workers: List<Worker> = [],
-  is_closed: Bool = false,
+  workers: List<Worker>,
+  pub readonly is_closed: Bool = false,
   sent_count: Size = 0,
   received_count: Size = 0,
+  pub readonly sent: ProofOnly<List<Queued>> = proof_only([]),       // every chunk so far
+  pub readonly received: ProofOnly<List<Outcome>> = proof_only([]),  // the oldest ones' outcomes
+}
+  claim @workers.size >= 1
+  claim @received.size == @received_count <= @sent_count == @sent.size
+  // The backlogs hold the chunks that were sent, dealt out in turn, and no others.
+  claim every slot, worker in @workers {
+    worker.backlog.pushed.size == turns(@sent_count, slot, @workers.size)
+      and worker.backlog.popped_count() == turns(@received_count, slot, @workers.size)
+  }
+  claim every i, chunk in @sent {
+    @workers[i % @workers.size].backlog.pushed[i / @workers.size] == chunk
+  }
+  claim every worker in @workers {
+    every answer in worker.backlog.accepted {
+      if answer.values is some(values) { values.size == @length }
+    }
+  }
+
+// How many of the first `count` chunks go to the worker in this slot.
+spec fn turns(count: Int, slot: Int, worker_count: Int) -> Int {
+  if worker_count < 1 { return 0 }
+  count / worker_count + if slot < count % worker_count { 1 } else { 0 }
 }
 
 fn start_process(command: Command) -> exec.StartResult {
@@ -46,8 +69,11 @@ fn line_reader(length: Size) -> LineReader {
 // `length` is that of a chunk, and `timeout` is how long to wait for one answer.
 pub fn Pool.start(command: Command, worker_count: Size, length: Size, timeout: Duration) -> Pool {
   require worker_count >= 1
+  claim if succeeds {
+    result.length == length and result.sent.size == 0 and not result.is_closed
+  }
 
-  var pool = Pool { command, length, timeout, children: Children<Int>.new(max_queued_bytes) }
+  var processes = Children<Int>.new(max_queued_bytes)
   for slot in 0..worker_count {
     started = start_process(command)
     match started {
@@ -56,20 +82,22 @@ pub fn Pool.start(command: Command, worker_count: Size, length: Size, timeout: D
       :failed(cause) => fail CannotStart { reason: "{cause}" }
     }
 
-    _ = pool.children.add(slot, started)
-    pool.workers.push(Worker { lines: line_reader(length) })
+    _ = processes.add(slot, started)
   }
 
-  pool
+  workers = List.filled_by(worker_count, _ => Worker { lines: line_reader(length) })
+  Pool { command, length, timeout, children: processes, workers }
 }
 
 // Queues a chunk for the worker whose turn it is. It never waits, so it's the caller that limits
 // the queues, by calling `receive`.
 pub fn Pool.send(edit self, start: Size, values: [Int]) {
   require not @is_closed
+  claim @sent == old @sent + [Queued { start, values }]
 
   slot = @sent_count % @workers.size
   @sent_count += 1
+  @sent = proof_only(@sent + [Queued { start, values }])
   @workers[slot].backlog.push(start, values)
   @feed(slot)
 }
@@ -84,6 +112,18 @@ pub fn Pool.close(edit self) {
 // are served meanwhile.
 pub fn Pool.receive(edit self, start: Size) -> Outcome {
   require @received_count < @sent_count
+  spec oldest = old @received.size
+  claim @received == if succeeds { old @received + [result] } else { old @received }
+
+  // It's what was decided for that very chunk, by the worker whose turn it was.
+  claim if succeeds {
+    backlog = @workers[oldest % @workers.size].backlog
+    backlog.pushed[oldest / @workers.size] == @sent[oldest]
+      and backlog.decided[oldest / @workers.size] == result
+      and is_own(result, start, backlog.accepted)
+  }
+
+  claim if succeeds and result is :answered(values) { values.size == @length }
 
   slot = @received_count % @workers.size
   while not @serve_until(pool => pool.workers[slot].backlog.has_outcome()) {
@@ -93,6 +133,7 @@ pub fn Pool.receive(edit self, start: Size) -> Outcome {
   (found, outcome) = @workers[slot].backlog.pop() else panic("the chunk has an outcome")
   if found != start { panic("outcomes come in the order of their chunks") }
   @received_count += 1
+  @received = proof_only(@received + [outcome])
   outcome
 }
 
