@@ -5,7 +5,7 @@ import io
 import system
 import ./backlog { Loss }
 import ./mixer { Gap }
-import ./samples
+import ./samples { lines, splits_between_samples }
 
 const flush_bytes = 64 << 10
 
@@ -17,17 +17,33 @@ const max_write_bytes = 4096
 pub type OutputLost { pub cause: io.Error }
 
 pub type Output {
-  normalizer: Int,
-  rounds: Bool,
+  pub readonly normalizer: Int,
+  pub readonly rounds: Bool,
   gap_file: io.File? = none,
   text: Text = "",
   written_bytes: Size = 0,               // how much of `text` has left
   pub readonly written_count: Size = 0,  // the samples that have left in full
   pub readonly has_gaps: Bool = false,
+  pub readonly added: ProofOnly<List<i128?>> = proof_only([]),  // every total so far
+  pub readonly gaps: ProofOnly<List<Gap>> = proof_only([]),     // every gap that's been reported
 } where normalizer != 0
+  claim @written_count <= @added.size and @written_bytes <= @text.size
+  claim @text.bytes[@written_bytes..] == lines(@added[@written_count..], @normalizer, @rounds)
+  claim @has_gaps == (@gaps.size > 0)
+
+// The lines of the samples that have left, from this one on.
+pub spec fn Output.written_since(self, first: Int) -> [u8] {
+  if 0 <= first <= @written_count <= @added.size {
+    lines(@added[first..@written_count], @normalizer, @rounds)
+  } else {
+    []
+  }
+}
 
 pub fn Output.new(normalizer: Int, rounds: Bool) -> Output {
   require normalizer != 0
+  claim result.normalizer == normalizer and result.rounds == rounds
+  claim result.added.size == 0 and result.gaps.size == 0
 
   Output { normalizer, rounds }
 }
@@ -39,27 +55,56 @@ pub fn Output.list_gaps_in(edit self, path: Path) {
 }
 
 pub fn Output.add(edit self, totals: [i128?]) {
+  claim @added == old @added + totals and @written_count >= old @written_count
+  claim if succeeds { io.printed() == @written_since(old @written_count) }
+
+  // However long the recording is, less than 64 KB of output is held back.
+  claim if succeeds { @text.size < 65536 }
+
   samples.write(edit @text, totals, @normalizer, @rounds)
+  @added = proof_only(@added + totals)
   if @text.size >= flush_bytes { @flush() }
 }
 
 pub fn Output.flush(edit self) {
-  while @written_bytes < @text.size { @write_some_lines() }
+  claim @written_count >= old @written_count
+  claim if succeeds { @written_count == @added.size and @text.is_empty() }
+  claim if succeeds { io.printed() == @written_since(old @written_count) }
+
+  while @written_bytes < @text.size {
+    invariant @written_count >= old @written_count
+    invariant io.printed() == @written_since(old @written_count)
+
+    @write_some_lines()
+  }
+
   @text.clear()
   @written_bytes = 0
 }
 
 fn Output.write_some_lines(edit self) {
+  require @written_bytes < @text.size
+  claim before io.write_stdout(data) { data.size <= 4096 }
+  claim if succeeds {
+    @written_count > old @written_count and io.printed() == @written_since(old @written_count)
+  } else {
+    @written_count == old @written_count
+  }
+
   most = @text.bytes[@written_bytes..].first_items(max_write_bytes)
   last = most.find_last('\n') else panic("a line is far shorter than a write")
   piece = most[..last + 1]
+  proof splits_between_samples(@added[@written_count..], @normalizer, @rounds, piece.size)
   io.write_stdout(piece) catch cause { fail OutputLost { cause } }
   @written_count += piece.count(byte => byte == '\n')
   @written_bytes += piece.size
 }
 
 pub fn Output.report(edit self, gap: Gap, loss: Loss) {
+  claim @gaps == old @gaps + [gap]
+
   @has_gaps = true
+  @gaps = proof_only(@gaps + [gap])
   reason = system.unquoted_line(loss.reason())
   Log.line("overlap-add: gap in samples {gap.first} to {gap.last}: {reason}")
   as_cleanup(() => add_row(edit @gap_file, "{gap.first},{gap.last},{loss.reason()}\n"))

@@ -97,3 +97,32 @@ fn write_line(edit out: Text, total: i128?, normalizer: Int, rounds: Bool) {
     some(:fraction(numerator, denominator)) => out.add("{numerator}/{denominator}\n")
   }
 }
+
+// Lines that are cut after a line ending are cut between two samples, and the endings say which.
+pub proof fn splits_between_samples(totals: [i128?], normalizer: Int, rounds: Bool, at: Int) {
+  spec text = lines(totals, normalizer, rounds)
+
+  require 0 < at <= text.size and text[at - 1] == '\n'
+
+  spec count = text[..at].count(byte => byte == '\n')
+  claim 0 < count <= totals.size
+  claim text[..at] == lines(totals[..count], normalizer, rounds)
+  claim text[at..] == lines(totals[count..], normalizer, rounds)
+
+  decreases totals.size
+
+  first = shown(totals[0], normalizer, rounds) + ['\n']
+  rest = lines(totals[1..], normalizer, rounds)
+  prove text == first + rest
+  prove first.count(byte => byte == '\n') == 1
+  prove at >= first.size
+  prove text[..at] == first + rest[..at - first.size]
+  prove count == 1 + rest[..at - first.size].count(byte => byte == '\n')
+  if at > first.size {
+    splits_between_samples(totals[1..], normalizer, rounds, at - first.size)
+    prove totals[..count] == [totals[0]] + totals[1..][..count - 1]
+    prove lines(totals[..count], normalizer, rounds)
+      == first + lines(totals[1..][..count - 1], normalizer, rounds)
+    prove totals[count..] == totals[1..][count - 1..]
+  }
+}
