@@ -22,6 +22,7 @@ pub data Settled { totals: List<i128?>, gap: Gap? }
 pub type Mixer {
   pub readonly plan: Plan,
   pub readonly answers: ProofOnly<List<List<Int>?>> = proof_only([]),  // none for a lost chunk
+  pub readonly given: ProofOnly<List<i128?>> = proof_only([]),         // the totals so far, joined
   pub readonly next_start: Size = 0,
   sums: List<i128>,      // so far, for each position of the next chunk
   lost_until: Size = 0,  // where the latest lost chunk ends
@@ -30,6 +31,20 @@ pub type Mixer {
   claim @sums.size == @plan.length()
   claim every i, sum in @sums { sum == total(@plan, @answers, @next_start + i) }
   claim @lost_until == end_of_losses(@plan, @answers)
+  // Each total that's been given out is in its own sample's place, and no later chunk changes it.
+  claim @given.size <= max(@next_start - @plan.lead_in(), 0)
+  claim are_totals(@plan, @answers, @given)
+
+// Whether these are the totals of the recording's first samples, in order.
+pub spec fn are_totals(plan: Plan, answers: [List<Int>?], totals: [i128?]) -> Bool {
+  every sample, finished in totals {
+    position = plan.lead_in() + sample
+    match finished {
+      some(sum) => not is_lost(plan, answers, position) and sum == total(plan, answers, position)
+      none => is_lost(plan, answers, position)
+    }
+  }
+}
 
 // The sum of all that the answers have at a position.
 pub spec fn total(plan: Plan, answers: [List<Int>?], position: Int) -> Int {
@@ -73,8 +88,10 @@ pub fn Mixer.settle(edit self, take ticket: Ticket, answer: List<Int>?) -> Settl
   require ticket.span.start == @next_start
   require ticket.span.first == max(@next_start - @plan.lead_in(), 0)
   require if answer is some(values) { values.size == @plan.length() }
+  proved require ticket.span.first == @given.size  // No sample is skipped, or given out twice.
   spec span = old ticket.span
   claim @plan == old @plan and @answers == old @answers + [answer]
+  claim @given == old @given + result.totals
   claim (result.gap is none) == (answer is not none)
   claim if result.gap is some(gap) { gap.first == span.first and gap.last == span.end - 1 }
   claim result.totals.size == max(min(span.end, @next_start - @plan.lead_in()) - span.first, 0)
@@ -111,6 +128,7 @@ pub fn Mixer.settle(edit self, take ticket: Ticket, answer: List<Int>?) -> Settl
     if from + i < @lost_until { none } else { some(@sums[from + i - chunk.start]) }
   })
 
+  @given = proof_only(@given + totals)
   @sums.remove_range(0, @plan.hop)
   @sums.grow_by(@plan.hop, 0)
 

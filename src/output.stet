@@ -31,13 +31,12 @@ pub type Output {
   claim @text.bytes[@written_bytes..] == lines(@added[@written_count..], @normalizer, @rounds)
   claim @has_gaps == (@gaps.size > 0)
 
-// The lines of the samples that have left, from this one on.
-pub spec fn Output.written_since(self, first: Int) -> [u8] {
-  if 0 <= first <= @written_count <= @added.size {
-    lines(@added[first..@written_count], @normalizer, @rounds)
-  } else {
-    []
-  }
+// The lines of the samples that have left.
+pub spec fn Output.written(self) -> [u8] { lines(@added[..@written_count], @normalizer, @rounds) }
+
+// Whether what's been printed is just what has to be added to `before` to make `after`.
+pub spec fn has_printed(before: [u8], after: [u8]) -> Bool {
+  io.printed() is some(printed) and before + printed == after
 }
 
 pub fn Output.new(normalizer: Int, rounds: Bool) -> Output {
@@ -55,8 +54,8 @@ pub fn Output.list_gaps_in(edit self, path: Path) {
 }
 
 pub fn Output.add(edit self, totals: [i128?]) {
-  claim @added == old @added + totals and @written_count >= old @written_count
-  claim if succeeds { io.printed() == @written_since(old @written_count) }
+  claim @added == old @added + totals
+  claim if succeeds { has_printed(old @written(), @written()) }
 
   // However long the recording is, less than 64 KB of output is held back.
   claim if succeeds { @text.size < 65536 }
@@ -67,13 +66,11 @@ pub fn Output.add(edit self, totals: [i128?]) {
 }
 
 pub fn Output.flush(edit self) {
-  claim @written_count >= old @written_count
   claim if succeeds { @written_count == @added.size and @text.is_empty() }
-  claim if succeeds { io.printed() == @written_since(old @written_count) }
+  claim if succeeds { has_printed(old @written(), @written()) }
 
   while @written_bytes < @text.size {
-    invariant @written_count >= old @written_count
-    invariant io.printed() == @written_since(old @written_count)
+    invariant has_printed(old @written(), @written())
 
     @write_some_lines()
   }
@@ -86,7 +83,7 @@ fn Output.write_some_lines(edit self) {
   require @written_bytes < @text.size
   claim before io.write_stdout(data) { data.size <= 4096 }
   claim if succeeds {
-    @written_count > old @written_count and io.printed() == @written_since(old @written_count)
+    @written_count > old @written_count and has_printed(old @written(), @written())
   } else {
     @written_count == old @written_count
   }
@@ -98,6 +95,9 @@ fn Output.write_some_lines(edit self) {
   io.write_stdout(piece) catch cause { fail OutputLost { cause } }
   @written_count += piece.count(byte => byte == '\n')
   @written_bytes += piece.size
+  prove @added[..@written_count]
+    == @added[..old @written_count]
+      + @added[old @written_count..][..@written_count - old @written_count]
 }
 
 pub fn Output.report(edit self, gap: Gap, loss: Loss) {

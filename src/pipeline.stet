@@ -2,9 +2,10 @@
 import io
 import ./cutter { Cutter, Sample }
 import ./mixer { Gap, Mixer, Ticket }
-import ./output { Output }
+import ./output { Output, has_printed }
 import ./plan { Plan }
 import ./pool { Pool }
+import ./rules { answers_of, are_cut_from, are_gaps_of, gaps_stay, is_complete, is_span_of }
 import ./samples
 
 // Far more than a sample needs, so that a binary file is refused before it fills the memory.
@@ -17,6 +18,25 @@ type Pipeline {
   mixer: Mixer,
   tickets: Deque<Ticket>,  // for the chunks that are on their way, oldest first
 }
+  claim @cutter.plan == @mixer.plan
+  claim @mixer.answers.size + @tickets.size <= @cutter.chunk_count
+  claim @cutter.chunk_count <= @cutter.plan.chunk_count(@cutter.sample_count)
+  claim every i, ticket in @tickets {
+    is_span_of(ticket.span, @cutter.plan, @mixer.answers.size + i, @cutter.sample_count)
+  }
+  // The mixer has given out one total for each recorded sample that no later chunk overlaps.
+  claim @mixer.given.size
+    == min(max(@mixer.next_start - @cutter.plan.lead_in(), 0), @cutter.sample_count)
+
+// Whether the pool and the output have been given just what the cutter and the mixer have made.
+spec fn Pipeline.is_in_step(self, pool: Pool, output: Output) -> Bool {
+  pool.length == @cutter.plan.length()
+    and pool.sent.size == pool.received.size + @tickets.size
+    and are_cut_from(pool.sent, @cutter.plan, @cutter.recording)
+    and @mixer.answers == answers_of(pool.received)
+    and output.added == @mixer.given
+    and are_gaps_of(output.gaps, @cutter.plan, @mixer.answers, @cutter.sample_count)
+}
 
 // Filters the whole recording, with at most `max_in_flight` chunks on their way at a time.
 pub fn run(
@@ -27,6 +47,9 @@ pub fn run(
   max_in_flight: Int,
 ) {
   require max_in_flight >= 1
+  proved require pool.length == plan.length() and pool.sent.size == 0
+  proved require output.normalizer == plan.normalizer
+  proved require output.added.size == 0 and output.gaps.size == 0
 
   var pipeline = Pipeline { cutter: Cutter(plan), mixer: Mixer(plan), tickets: Deque() }
   pipeline.stream(edit input, edit pool, edit output, max_in_flight) catch failure {
@@ -49,7 +72,30 @@ fn Pipeline.stream(
   edit output: Output,
   max_in_flight: Int,
 ) {
-  while @cutter.cut(@read_hop(edit input)) is some(chunk) {
+  proved require max_in_flight >= 1
+  proved require @cutter.chunk_count == 0 and @is_in_step(pool, output)
+  claim if succeeds {
+    is_complete(
+      @cutter.plan, @cutter.recording, pool.sent, pool.received, output.added, output.gaps,
+    )
+  }
+
+  claim if succeeds {
+    output.written_count == output.added.size and io.printed() == output.written()
+  }
+
+  // The stream is held back while the queues are full.
+  claim before Pool.send(to, _, _) { to.sent.size - to.received.size < max_in_flight }
+
+  loop {
+    invariant @is_in_step(pool, output)
+    invariant pool.sent.size == @cutter.chunk_count and @tickets.size <= max_in_flight
+    invariant io.printed() == output.written()
+
+    spec count_before = @cutter.sample_count
+    chunk = @cutter.cut(@read_hop(edit input)) else break
+    proof gaps_stay(output.gaps, @cutter.plan, @mixer.answers, count_before, @cutter.sample_count)
+
     // Workers take turns, so the oldest chunk is in the very queue that this one has to join.
     if @tickets.size == max_in_flight { @settle_oldest(edit pool, edit output) }
     @tickets.push_back(Ticket(chunk.span))
@@ -57,7 +103,13 @@ fn Pipeline.stream(
   }
 
   pool.close()
-  while not @tickets.is_empty() { @settle_oldest(edit pool, edit output) }
+  while not @tickets.is_empty() {
+    invariant @is_in_step(pool, output)
+    invariant io.printed() == output.written()
+
+    @settle_oldest(edit pool, edit output)
+  }
+
   output.flush()
 }
 
@@ -73,6 +125,13 @@ fn Pipeline.read_hop(self, edit input: io.Reader) -> List<Sample> {
 }
 
 fn Pipeline.settle_oldest(edit self, edit pool: Pool, edit output: Output) {
+  proved require @is_in_step(pool, output) and @tickets.size > 0
+  claim if succeeds {
+    @is_in_step(pool, output) and @tickets.size == old @tickets.size - 1
+  }
+
+  claim if succeeds { has_printed(old output.written(), output.written()) }
+
   outcome = pool.receive(@mixer.next_start)
   ticket = @tickets.pop_front() else panic("a chunk is on its way")
   match take outcome {

@@ -112,6 +112,7 @@ pub fn Pool.close(edit self) {
 // are served meanwhile.
 pub fn Pool.receive(edit self, start: Size) -> Outcome {
   require @received_count < @sent_count
+  proved require @received.size < @sent.size and @sent[@received.size].start == start
   spec oldest = old @received.size
   claim @received == if succeeds { old @received + [result] } else { old @received }
 

@@ -1,0 +1,85 @@
+// What a whole run has to do with a recording, in terms for claims. None of this is built.
+import ./backlog { Outcome, Queued }
+import ./cutter { Sample, Span, padded }
+import ./mixer { Gap, are_totals }
+import ./plan { Plan }
+
+// Whether every planned chunk was sent and got an outcome, the output has one total for each
+// recorded sample, and the gaps are those of the lost chunks.
+pub spec fn is_complete(
+  plan: Plan,
+  recording: [Sample],
+  sent: [Queued],
+  outcomes: [Outcome],
+  totals: [i128?],
+  gaps: [Gap],
+) -> Bool {
+  sent.size == plan.chunk_count(recording.size)
+    and are_cut_from(sent, plan, recording)
+    and outcomes.size == sent.size
+    and totals.size == recording.size
+    and are_totals(plan, answers_of(outcomes), totals)
+    and are_gaps_of(gaps, plan, answers_of(outcomes), recording.size)
+}
+
+// Whether these are the recording's first chunks, each multiplied by the window.
+pub spec fn are_cut_from(chunks: [Queued], plan: Plan, recording: [Sample]) -> Bool {
+  every index, chunk in chunks {
+    chunk.start == index * plan.hop
+      and chunk.values.size == plan.length()
+      and every i, value in chunk.values {
+        value == plan.weights[i] * padded(plan, recording, chunk.start + i)
+      }
+  }
+}
+
+pub spec fn answers_of(outcomes: [Outcome]) -> [List<Int>?] {
+  outcomes.map(outcome => if outcome is :answered(values) { some(values) } else { none })
+}
+
+// The first sample that the chunk with this index holds, and the one after its last.
+pub spec fn first_in(plan: Plan, index: Int) -> Int { max(index * plan.hop - plan.lead_in(), 0) }
+
+pub spec fn end_of(plan: Plan, index: Int, sample_count: Int) -> Int {
+  min(index * plan.hop - plan.lead_in() + plan.length(), sample_count)
+}
+
+pub spec fn is_span_of(span: Span, plan: Plan, index: Int, sample_count: Int) -> Bool {
+  span.start == index * plan.hop
+    and span.first == first_in(plan, index)
+    and span.end == end_of(plan, index, sample_count)
+}
+
+// Whether there's one gap for each lost chunk, in order, with exactly the samples that it held.
+pub spec fn are_gaps_of(gaps: [Gap], plan: Plan, answers: [List<Int>?], sample_count: Int) -> Bool {
+  if answers.size == 0 { return gaps.size == 0 }
+  index = answers.size - 1
+  if answers[index] is not none {
+    return are_gaps_of(gaps, plan, answers[..index], sample_count)
+  }
+
+  gap = gaps.last() else return false
+  gap.first == first_in(plan, index)
+    and gap.last == end_of(plan, index, sample_count) - 1
+    and are_gaps_of(gaps[..gaps.size - 1], plan, answers[..index], sample_count)
+}
+
+// Reading more of the recording doesn't change the gaps of the chunks that were already full.
+pub proof fn gaps_stay(
+  gaps: [Gap],
+  plan: Plan,
+  answers: [List<Int>?],
+  count: Int,
+  later_count: Int,
+) {
+  require are_gaps_of(gaps, plan, answers, count)
+  require count == later_count or answers.size * plan.hop <= count <= later_count
+  claim are_gaps_of(gaps, plan, answers, later_count)
+  decreases answers.size
+
+  if answers.size > 0 {
+    index = answers.size - 1
+    earlier = if answers[index] is none { gaps[..gaps.size - 1] } else { gaps }
+    gaps_stay(earlier, plan, answers[..index], count, later_count)
+  }
+}
