@@ -55,7 +55,7 @@ pub fn Output.list_gaps_in(edit self, path: Path) {
 
 pub fn Output.add(edit self, totals: [i128?]) {
   claim @added == old @added + totals
-  claim if succeeds { has_printed(old @written(), @written()) }
+  claim has_printed(old @written(), @written()) or (fails and io.write_stdout failed _)
 
   // However long the recording is, less than 64 KB of output is held back.
   claim if succeeds { @text.size < 65536 }
@@ -67,7 +67,7 @@ pub fn Output.add(edit self, totals: [i128?]) {
 
 pub fn Output.flush(edit self) {
   claim if succeeds { @written_count == @added.size and @text.is_empty() }
-  claim if succeeds { has_printed(old @written(), @written()) }
+  claim has_printed(old @written(), @written()) or (fails and io.write_stdout failed _)
 
   while @written_bytes < @text.size {
     invariant has_printed(old @written(), @written())
@@ -82,8 +82,9 @@ pub fn Output.flush(edit self) {
 fn Output.write_some_lines(edit self) {
   require @written_bytes < @text.size
   claim before io.write_stdout(data) { data.size <= 4096 }
+  claim has_printed(old @written(), @written()) or (fails and io.write_stdout failed _)
   claim if succeeds {
-    @written_count > old @written_count and has_printed(old @written(), @written())
+    @written_count > old @written_count
   } else {
     @written_count == old @written_count
   }

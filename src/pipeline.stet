@@ -1,11 +1,13 @@
 // Moves a recording through the cutter, the workers and the mixer, to the output.
 import io
 import ./cutter { Cutter, Sample }
-import ./mixer { Gap, Mixer, Ticket }
+import ./mixer { Gap, Mixer, Ticket, are_totals }
 import ./output { Output, has_printed }
 import ./plan { Plan }
 import ./pool { Pool }
-import ./rules { answers_of, are_cut_from, are_gaps_of, gaps_stay, is_complete, is_span_of }
+import ./rules {
+  answers_of, are_cut_from, are_gaps_of, gaps_stay, is_complete, is_cut_short, is_span_of,
+}
 import ./samples
 
 // Far more than a sample needs, so that a binary file is refused before it fills the memory.
@@ -28,14 +30,20 @@ type Pipeline {
   claim @mixer.given.size
     == min(max(@mixer.next_start - @cutter.plan.lead_in(), 0), @cutter.sample_count)
 
-// Whether the pool and the output have been given just what the cutter and the mixer have made.
-spec fn Pipeline.is_in_step(self, pool: Pool, output: Output) -> Bool {
+// Whether the pool and the output have been given only what the cutter and the mixer have made.
+// This holds wherever the run stops.
+spec fn Pipeline.is_sound(self, pool: Pool, output: Output) -> Bool {
   pool.length == @cutter.plan.length()
     and pool.sent.size == pool.received.size + @tickets.size
     and are_cut_from(pool.sent, @cutter.plan, @cutter.recording)
     and @mixer.answers == answers_of(pool.received)
-    and output.added == @mixer.given
+    and output.added.is_prefix_of(@mixer.given)
     and are_gaps_of(output.gaps, @cutter.plan, @mixer.answers, @cutter.sample_count)
+}
+
+// Whether the output also has all of the mixer's totals.
+spec fn Pipeline.is_in_step(self, pool: Pool, output: Output) -> Bool {
+  @is_sound(pool, output) and output.added == @mixer.given
 }
 
 // Filters the whole recording, with at most `max_in_flight` chunks on their way at a time.
@@ -50,6 +58,24 @@ pub fn run(
   proved require pool.length == plan.length() and pool.sent.size == 0
   proved require output.normalizer == plan.normalizer
   proved require output.added.size == 0 and output.gaps.size == 0
+
+  // The output is the lines of the totals that have left, and each is its own sample's.
+  claim io.printed() == output.written() or (fails and io.write_stdout failed _)
+  claim are_totals(plan, answers_of(pool.received), output.added)
+
+  // They cover the whole recording, or else one last gap covers the rest of what was cut.
+  claim if succeeds {
+    any Pipeline.stream(streamed, _, _, _, _) returned _ {
+      recording = streamed.cutter.recording
+      output.written_count == recording.size
+        and is_complete(plan, recording, pool.sent, pool.received, output.added, output.gaps)
+    }
+  }
+
+  claim every Pipeline.stream(streamed, _, _, _, _) failed _ {
+    recording = streamed.cutter.recording
+    is_cut_short(plan, recording, pool.sent, pool.received, output.written_count, output.gaps)
+  }
 
   var pipeline = Pipeline { cutter: Cutter(plan), mixer: Mixer(plan), tickets: Deque() }
   pipeline.stream(edit input, edit pool, edit output, max_in_flight) catch failure {
@@ -80,9 +106,9 @@ fn Pipeline.stream(
     )
   }
 
-  claim if succeeds {
-    output.written_count == output.added.size and io.printed() == output.written()
-  }
+  claim if succeeds { output.written_count == output.added.size }
+  claim io.printed() == output.written() or (fails and io.write_stdout failed _)
+  claim @is_sound(pool, output) and @cutter.plan == old @cutter.plan
 
   // The stream is held back while the queues are full.
   claim before Pool.send(to, _, _) { to.sent.size - to.received.size < max_in_flight }
@@ -130,7 +156,8 @@ fn Pipeline.settle_oldest(edit self, edit pool: Pool, edit output: Output) {
     @is_in_step(pool, output) and @tickets.size == old @tickets.size - 1
   }
 
-  claim if succeeds { has_printed(old output.written(), output.written()) }
+  claim has_printed(old output.written(), output.written()) or (fails and io.write_stdout failed _)
+  claim @is_sound(pool, output)
 
   outcome = pool.receive(@mixer.next_start)
   ticket = @tickets.pop_front() else panic("a chunk is on its way")
@@ -146,6 +173,14 @@ fn Pipeline.settle_oldest(edit self, edit pool: Pool, edit output: Output) {
 
 // If the run stopped early, all that was sent and didn't reach the output is one last gap.
 fn Pipeline.finish(take self, edit output: Output) {
+  spec sample_count = old @cutter.sample_count
+  claim output.gaps
+    == if output.written_count < sample_count {
+      old output.gaps + [Gap { first: output.written_count, last: sample_count - 1 }]
+    } else {
+      old output.gaps
+    }
+
   var mixer = take @mixer
   for ticket in take @tickets.into_list() { _ = mixer.settle(take ticket, none) }
   if output.written_count < @cutter.sample_count {

@@ -22,6 +22,29 @@ pub spec fn is_complete(
     and are_gaps_of(gaps, plan, answers_of(outcomes), recording.size)
 }
 
+// Whether a run that stopped early has the gaps of its lost chunks, and then one for exactly the
+// samples that it had cut and not written, if there are any.
+pub spec fn is_cut_short(
+  plan: Plan,
+  recording: [Sample],
+  sent: [Queued],
+  outcomes: [Outcome],
+  written_count: Int,
+  gaps: [Gap],
+) -> Bool {
+  if sent.size > plan.chunk_count(recording.size) { return false }
+  if not are_cut_from(sent, plan, recording) { return false }
+  if written_count == recording.size {
+    return are_gaps_of(gaps, plan, answers_of(outcomes), recording.size)
+  }
+
+  rest = gaps.last() else return false
+  rest.first == written_count
+    and rest.first <= rest.last
+    and rest.last == recording.size - 1
+    and are_gaps_of(gaps[..gaps.size - 1], plan, answers_of(outcomes), recording.size)
+}
+
 // Whether these are the recording's first chunks, each multiplied by the window.
 pub spec fn are_cut_from(chunks: [Queued], plan: Plan, recording: [Sample]) -> Bool {
   every index, chunk in chunks {
