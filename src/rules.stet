@@ -1,8 +1,9 @@
 // What a whole run has to do with a recording, in terms for claims. None of this is built.
 import ./backlog { Outcome, Queued }
 import ./cutter { Sample, Span, padded }
-import ./mixer { Gap, are_totals }
-import ./plan { Plan }
+import ./mixer { Gap, are_totals, are_unchanged, is_lost, unfiltered_recording_comes_back }
+import ./plan { Plan, chunks_cover_every_sample }
+import ./samples { lines, shown }
 
 // Whether every planned chunk was sent and got an outcome, the output has one total for each
 // recorded sample, and the gaps are those of the lost chunks.
@@ -104,5 +105,88 @@ pub proof fn gaps_stay(
     index = answers.size - 1
     earlier = if answers[index] is none { gaps[..gaps.size - 1] } else { gaps }
     gaps_stay(earlier, plan, answers[..index], count, later_count)
+  }
+}
+
+// In a complete run, a sample is missing from the output just when a reported gap has it.
+pub proof fn gaps_are_what_is_missing(
+  plan: Plan,
+  recording: [Sample],
+  sent: [Queued],
+  outcomes: [Outcome],
+  totals: [i128?],
+  gaps: [Gap],
+  sample: Size,
+) {
+  require is_complete(plan, recording, sent, outcomes, totals, gaps), sample < recording.size
+  claim (totals[sample] is none) == any gap in gaps { gap.first <= sample <= gap.last }
+
+  gaps_have_lost_samples(gaps, plan, answers_of(outcomes), recording.size, sample)
+}
+
+proof fn gaps_have_lost_samples(
+  gaps: [Gap],
+  plan: Plan,
+  answers: [List<Int>?],
+  sample_count: Int,
+  sample: Int,
+) {
+  require are_gaps_of(gaps, plan, answers, sample_count), 0 <= sample < sample_count
+  claim is_lost(plan, answers, plan.lead_in() + sample)
+    == any gap in gaps { gap.first <= sample <= gap.last }
+  decreases answers.size
+
+  if answers.size > 0 {
+    index = answers.size - 1
+    earlier = if answers[index] is none { gaps[..gaps.size - 1] } else { gaps }
+    gaps_have_lost_samples(earlier, plan, answers[..index], sample_count, sample)
+  }
+}
+
+// If every chunk comes back as it was sent, a complete run has no gaps, and prints the recording.
+pub proof fn unfiltered_run_prints_the_recording(
+  plan: Plan,
+  recording: [Sample],
+  sent: [Queued],
+  outcomes: [Outcome],
+  totals: [i128?],
+  gaps: [Gap],
+  rounds: Bool,
+) {
+  require is_complete(plan, recording, sent, outcomes, totals, gaps)
+  require every i, outcome in outcomes { outcome is :answered(values) and values == sent[i].values }
+  claim gaps.size == 0
+  claim lines(totals, plan.normalizer, rounds)
+    == recording.flat_map(sample => signed_decimal(sample) + ['\n'])
+
+  answers = answers_of(outcomes)
+  answered_chunks_have_no_gaps(gaps, plan, answers, recording.size)
+  prove are_unchanged(plan, recording, answers)
+  prove every sample in 0..recording.size {
+    totals[sample] is some(sum) and sum == recording[sample] * plan.normalizer
+  } by {
+    gaps_have_lost_samples(gaps, plan, answers, recording.size, sample)
+    chunks_cover_every_sample(plan, recording.size, sample)
+    unfiltered_recording_comes_back(plan, recording, answers, sample)
+  }
+
+  prove every sample in 0..recording.size {
+    shown(totals[sample], plan.normalizer, rounds) == signed_decimal(recording[sample])
+  }
+
+  flat_map_same(
+    totals,
+    total => shown(total, plan.normalizer, rounds) + ['\n'],
+    recording,
+    sample => signed_decimal(sample) + ['\n'],
+  )
+}
+
+proof fn answered_chunks_have_no_gaps(gaps: [Gap], plan: Plan, answers: [List<Int>?], count: Int) {
+  require are_gaps_of(gaps, plan, answers, count), every answer in answers { answer is not none }
+  claim gaps.size == 0
+
+  if answers.size > 0 {
+    answered_chunks_have_no_gaps(gaps, plan, answers[..answers.size - 1], count)
   }
 }
