@@ -1,6 +1,7 @@
 // These tests run the real main, and its workers, on a simulated machine.
 import exec
 import tasks
+import unix
 import server/scenarios {
   CommandResult, main_host, read_file, run_command, start_command, write_file,
 }
@@ -122,6 +123,18 @@ test "a bad sample stops the run, and the chunks on their way become a gap" with
   })
 }
 
+test "a line that's too long for a sample is refused without waiting for its end" with scenarios {
+  with_tool(() => {
+    expect run_command("{triangle} same", "{"7".pad_start(4095)}\n")
+      == CommandResult { stdout: "7\n" }
+
+    process = start_command("{triangle} same")
+    process.type_text(" ".repeat(4097))
+    expect process.wait_for_exit(1m) == 2
+    expect process.stderr().contains("standard input")
+  })
+}
+
 test "samples that can't be written become a gap" with scenarios {
   with_tool(() => {
     process = start_command("{triangle} --in in same")
@@ -134,13 +147,14 @@ test "samples that can't be written become a gap" with scenarios {
 
 test "so do the chunks that are on their way when a signal arrives" with scenarios {
   waits_for_input = each(true, false)
+  (signal, exit_code) = each((unix.SignalKind.term, 143), (:int, 130), (:hup, 129))
   with_tool(() => {
     process = start_command("{triangle} --gaps gaps.csv stuck")
     process.type_text("1\n2\n3\n4\n")
     if not waits_for_input { process.close_input() }
     _ = tasks.sleep(5s)
-    process.signal(:term)
-    expect process.wait_for_exit(1s) == 143
+    process.signal(signal)
+    expect process.wait_for_exit(1s) == exit_code
     expect process.stderr()
       == "overlap-add: gap in samples 0 to 3: the run stopped early\noverlap-add: interrupted\n"
     expect read_file("gaps.csv") == "first,last,reason\n0,3,the run stopped early\n"

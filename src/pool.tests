@@ -1,4 +1,5 @@
 import exec { FakeExec, FakeStreams, Script, ScriptStep, Scripts }
+import system { FakeLog }
 
 with Exec, Scripts = FakeExec.new(), Net = FakeStreams.new()
 
@@ -68,4 +69,31 @@ test "a worker that never exits doesn't hold up the end" {
 test "a program that can't start is refused" {
   Exec.register("filter", Script { runnable: false })
   expect outcomes(1, 1) fails CannotStart { .. }
+}
+
+test "chunks that don't fit in a worker's pipe wait for room, and each is sent once" {
+  set_time_limit(120s)
+  next_worker([:sleep(30s), :read_to_end, :stdout("@5\n")])
+  values = List.filled(4000, Int.min_value())
+  var pool = Pool.start(exec.any_program("filter"), 1, values.size, timeout: 1m)
+  var requests = ""
+  for start in 0..6 {
+    pool.send(start, values)
+    requests.add(protocol.request(start, values))
+  }
+
+  pool.close()
+  expect pool.workers[0].backlog.has_unsent()
+  expect pool.receive(0) == :lost(:skipped)
+  expect Exec.stdin_of(0) == requests
+}
+
+test "stray lines and a failure after the last answer cost nothing, with a warning each"
+    with Log = FakeLog.new() {
+  next_worker([:read_to_end, :stdout("hello\n@0 0 0\n@0 9 9\n@7 9 9\n@1 1 1\n")], code: 4)
+  expect outcomes(1, 2) == [:answered([0, 0]), :answered([1, 1])]
+  expect Log.lines == [
+    "overlap-add: worker 1: ignoring lines that answer no waiting chunk",
+    "overlap-add: the worker exited with code 4, but no chunk was lost",
+  ]
 }
