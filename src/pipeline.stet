@@ -6,7 +6,7 @@ import ./output { Output, has_printed }
 import ./plan { Plan }
 import ./pool { Pool }
 import ./rules {
-  answers_of, are_cut_from, are_gaps_of, gaps_stay, is_complete, is_cut_short, is_span_of,
+  answers_of, are_cut_from, are_gaps_of, first_in, gaps_stay, is_complete, is_cut_short, is_span_of,
 }
 import ./samples
 
@@ -62,6 +62,9 @@ pub fn run(
   // The output is the lines of the totals that have left, and each is its own sample's.
   claim io.printed() == output.written() or (fails and io.write_stdout failed _)
   claim are_totals(plan, answers_of(pool.received), output.added)
+
+  // None is a partial sum: they all come before the first chunk that has no outcome yet.
+  claim output.added.size <= first_in(plan, pool.received.size)
 
   // They cover the whole recording, or else one last gap covers the rest of what was cut.
   claim if succeeds {
