@@ -117,9 +117,9 @@ fn Pipeline.stream(
   claim before Pool.send(to, _, _) { to.sent.size - to.received.size < max_in_flight }
 
   loop {
-    invariant @is_in_step(pool, output)
+    // Between chunks, the parts agree on what's been done, and it's what has been printed.
+    invariant @is_in_step(pool, output) and io.printed() == output.written()
     invariant pool.sent.size == @cutter.chunk_count and @tickets.size <= max_in_flight
-    invariant io.printed() == output.written()
 
     spec count_before = @cutter.sample_count
     chunk = @cutter.cut(@read_hop(edit input)) else break
@@ -133,8 +133,8 @@ fn Pipeline.stream(
 
   pool.close()
   while not @tickets.is_empty() {
-    invariant @is_in_step(pool, output)
-    invariant io.printed() == output.written()
+    // The same goes on while the queues drain.
+    invariant @is_in_step(pool, output) and io.printed() == output.written()
 
     @settle_oldest(edit pool, edit output)
   }

@@ -1,8 +1,8 @@
 // What a whole run has to do with a recording, in terms for claims. None of this is built.
 import ./backlog { Outcome, Queued }
 import ./cutter { Sample, Span, padded }
-import ./mixer { Gap, are_totals, are_unchanged, is_lost, unfiltered_recording_comes_back }
-import ./plan { Plan, chunks_cover_every_sample }
+import ./mixer { Gap, are_totals, is_lost, unfiltered_recording_comes_back }
+import ./plan { Plan }
 import ./samples { lines, shown }
 
 // Whether every planned chunk was sent and got an outcome, the output has one total for each
@@ -161,17 +161,10 @@ pub proof fn unfiltered_run_prints_the_recording(
 
   answers = answers_of(outcomes)
   answered_chunks_have_no_gaps(gaps, plan, answers, recording.size)
-  prove are_unchanged(plan, recording, answers)
   prove every sample in 0..recording.size {
     totals[sample] is some(sum) and sum == recording[sample] * plan.normalizer
   } by {
-    gaps_have_lost_samples(gaps, plan, answers, recording.size, sample)
-    chunks_cover_every_sample(plan, recording.size, sample)
     unfiltered_recording_comes_back(plan, recording, answers, sample)
-  }
-
-  prove every sample in 0..recording.size {
-    shown(totals[sample], plan.normalizer, rounds) == signed_decimal(recording[sample])
   }
 
   flat_map_same(

@@ -115,14 +115,8 @@ pub proof fn splits_between_samples(totals: [i128?], normalizer: Int, rounds: Bo
   rest = lines(totals[1..], normalizer, rounds)
   prove text == first + rest
   prove first.count(byte => byte == '\n') == 1
-  prove at >= first.size
   prove text[..at] == first + rest[..at - first.size]
-  prove count == 1 + rest[..at - first.size].count(byte => byte == '\n')
   if at > first.size {
     splits_between_samples(totals[1..], normalizer, rounds, at - first.size)
-    prove totals[..count] == [totals[0]] + totals[1..][..count - 1]
-    prove lines(totals[..count], normalizer, rounds)
-      == first + lines(totals[1..][..count - 1], normalizer, rounds)
-    prove totals[count..] == totals[1..][count - 1..]
   }
 }
