@@ -62,5 +62,11 @@ expect_exit 0 --gaps gaps.csv cat
 expect_exit 0 --gaps gaps.csv cat
 "$PROGRAM" --length 1 --hop 1 --window 1 --gaps /dev/null cat < /dev/null > /dev/null
 
+# Nor can it get into a pipe that carries the samples, or be overwritten by the messages.
+"$PROGRAM" --length 1 --hop 1 --window 1 --gaps /dev/stdout cat < in 2> err | cat > out
+diff /dev/null out
+expect_exit 1 --gaps err grep -v '^@4 '
+grep -qx 'first,last,reason' err
+
 expect_exit 2 ./missing
 grep -q 'no such file or folder' err
