@@ -33,7 +33,9 @@
 - A failed write to the `--gaps` file stops the run, and any part of that row is taken back. If the
   last gap can't be listed, a message says so, and the exit code is still that of the first failure.
   A file that can't be created is a bad option. Like the output, the list isn't synced to the disk.
-- `--gaps` is refused if it's the file of the recording, the window or the output, even by `<` or `>`.
+- `--gaps` is refused if it's the file or pipe of the recording, the window or the output, even by
+  `<`, `>` or `|`. It may share a terminal. If it's where standard error goes, its rows appear among
+  the messages.
 - A blank line in the recording is refused, and so is one of over 4,096 bytes.
 - An answer with the right label and anything else wrong makes that chunk a gap, and the worker
   carries on. So a filter can decline a chunk by answering with just its label.

@@ -57,9 +57,16 @@ fn would_overwrite_input(options: Options) -> Bool {
     or (options.window_file is some(file) and io.is_same_file(gaps.path(), file.path()))
 }
 
-// Whether the shell has tied this stream to the file. Sharing a terminal or a pipe does no harm.
+// Whether the shell has tied this stream to the file or pipe. Sharing a device, such as a terminal
+// or /dev/null, does no harm.
 fn is_redirected(file: Path, stream: Path) -> Bool {
-  io.stat(file) is some(stat) and stat.kind is :file and io.is_same_file(file, stream)
+  io.stat(file) is some(stat) and stat.kind is not :char_device and io.is_same_file(file, stream)
+}
+
+// If the messages go to this file too, the rows have to join their stream. A second way into the
+// file would have a position of its own, and each would overwrite the other.
+fn path_for_gaps(file: Path) -> Path {
+  if is_redirected(file, "/dev/stderr") { "/dev/stderr" } else { file }
 }
 
 fn read_window(options: Options) -> Text {
@@ -79,7 +86,7 @@ fn run(options: Options) -> Ending {
 
   command = exec.any_program(options.program.setting(), options.arguments.texts())
   var pool = Pool.start(command, options.workers, plan.length(), options.timeout)
-  if options.gaps is some(file) { output.list_gaps_in(file.path()) }
+  if options.gaps is some(file) { output.list_gaps_in(path_for_gaps(file.path())) }
 
   queue = options.queue else default_queue(options.length)
   pipeline.run(plan, edit input, edit pool, edit output, max_in_flight: options.workers * queue)
