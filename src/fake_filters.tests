@@ -21,6 +21,7 @@ fn answer(start: Int, values: [Int]) {
 // - `same` changes nothing, and `smear` applies that function.
 // - `moody` is like `smear`, but fails in a different way at each of the starts above.
 // - `stuck` never reads its input.
+// - `steady` changes nothing, and takes 100 ms over each chunk.
 pub fn run_filter(name: Str) -> u8 {
   if name == "stuck" { _ = tasks.sleep(forever) }
   serve(name) catch _ { 1 }
@@ -46,7 +47,8 @@ fn serve(name: Str) -> u8 {
       }
     }
 
-    if name == "same" { answer(start, values) } else { answer(start, smear(values)) }
+    if name == "steady" { _ = tasks.sleep(100ms) }
+    if name is "same" | "steady" { answer(start, values) } else { answer(start, smear(values)) }
   }
 
   0
