@@ -280,23 +280,27 @@ test "so it does by default, once its queue has 32768 samples' worth" with scena
   })
 }
 
-// Each chunk is larger than a pipe, so a worker can't finish one while the command is suspended.
-const large_length = 8000
-
-fn large_chunks(count: Int) -> Text { "1000000000\n".repeat(count * large_length) }
-
 test "time spent suspended, as by Ctrl-Z, doesn't make a worker late" with scenarios {
   set_time_limit(120s)
+  timeout = each(500ms, 1s, 2s, 1m)
+  running_time = each(20ms, 80ms)
+  suspensions = each(1, 3)
+
+  // A chunk is larger than a pipe, so a worker can't finish one while the command is suspended.
+  recording = lines_of(long_recording())
   with_tool(() => {
-    write_file("in", large_chunks(1))
-    process = start_command("{flat_window(large_length, large_length)} --timeout 1s --in in steady")
-    _ = tasks.sleep(80ms)
-    process.signal(:stop)
-    _ = tasks.sleep(1m)
-    process.signal(:cont)
+    write_file("in", recording)
+    process = start_command("{flat_window(8000, 8000)} --timeout {timeout} --in in steady")
+    for _ in 0..suspensions {
+      _ = tasks.sleep(running_time)
+      process.signal(:stop)
+      _ = tasks.sleep(2m)
+      process.signal(:cont)
+    }
+
     exit_code = process.wait_for_exit(1m)
     expect process.stderr() == "" and exit_code == 0
-    expect process.stdout() == large_chunks(1)
+    expect process.stdout() == recording
   })
 }
 
