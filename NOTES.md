@@ -43,7 +43,8 @@
 - A worker's line that answers no waiting chunk is ignored, with one warning for each worker. So is
   a last line with no ending, without the warning, since it may have been cut short.
 - A worker whose line passes 64 bytes a sample, plus 1,024, is replaced as if it had crashed.
-- The timeout only runs while the command is waiting for that worker.
+- The timeout only runs while the command is waiting for that worker. Suspending the command, as by
+  Ctrl-Z, uses up at most a tenth of it each time, or 1 ms if that's more.
 - A worker is replaced however often it fails, and each failure costs at most one chunk.
 - A worker that fails, or doesn't exit, when it owes nothing gets a warning. Its answers stand, and
   the exit code doesn't change.

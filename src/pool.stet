@@ -149,16 +149,19 @@ pub fn Pool.finish(edit self) {
 }
 
 // Returns false if the timeout ran out first. Only time that's spent here counts, so a slow reader
-// of our output can't cause a gap. Nor can Ctrl-Z, since a wait counts as a second at most.
+// of our output can't cause a gap.
 fn Pool.serve_until(edit self, is_done: fn(Pool) -> Bool) -> Bool {
+  // A wait never counts for more than this, so Ctrl-Z uses up little of the timeout.
+  longest_wait = min(max(@timeout / 10, 1ms), 1s)
+
   var left = @timeout
   while not is_done(self) {
     if left <= 0s { return false }
     began = Clock.monotonic()
-    tasks.limit_waits(min(left, 1s), () => @children.wait())
+    tasks.limit_waits(min(left, longest_wait), () => @children.wait())
     while not tasks.is_canceled() and @children.next() is some(event) { @handle(event) }
     if tasks.is_canceled() { fail Interrupted {} }
-    left -= min(Clock.monotonic() - began, 1s)
+    left -= min(Clock.monotonic() - began, longest_wait)
   }
 
   true
