@@ -22,6 +22,7 @@ fn answer(start: Int, values: [Int]) {
 // - `moody` is like `smear`, but fails in a different way at each of the starts above.
 // - `stuck` never reads its input.
 // - `steady` changes nothing, and takes 100 ms over each chunk.
+// - `impatient` changes nothing, and exits with 1 once it has had no input for 10 s.
 pub fn run_filter(name: Str) -> u8 {
   if name == "stuck" { _ = tasks.sleep(forever) }
   serve(name) catch _ { 1 }
@@ -29,7 +30,8 @@ pub fn run_filter(name: Str) -> u8 {
 
 fn serve(name: Str) -> u8 {
   var input = io.stdin()
-  while input.read_line() is some(line) {
+  patience = if name == "impatient" { 10s } else { forever }
+  while tasks.limit_waits(patience, () => input.read_line()) is some(line) {
     numbers = line[1..].words().map(word => word.to_int() else panic("a request has integers"))
     start = numbers[0]
     values = numbers[1..]
@@ -48,7 +50,11 @@ fn serve(name: Str) -> u8 {
     }
 
     if name == "steady" { _ = tasks.sleep(100ms) }
-    if name is "same" | "steady" { answer(start, values) } else { answer(start, smear(values)) }
+    if name is "same" | "steady" | "impatient" {
+      answer(start, values)
+    } else {
+      answer(start, smear(values))
+    }
   }
 
   0

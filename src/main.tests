@@ -280,6 +280,18 @@ test "so it does by default, once its queue has 32768 samples' worth" with scena
   })
 }
 
+test "a worker that dies before it's given a chunk costs none" with scenarios {
+  with_tool(() => {
+    process = start_command("{triangle} impatient")
+    _ = tasks.sleep(1m)
+    process.type_text("5\n-7\n9\n")
+    process.close_input()
+    exit_code = process.wait_for_exit(1m)
+    expect process.stderr() == "overlap-add: the worker exited with code 1, but no chunk was lost\n"
+    expect process.stdout() == "5\n-7\n9\n" and exit_code == 0
+  })
+}
+
 test "time spent suspended, as by Ctrl-Z, doesn't make a worker late" with scenarios {
   set_time_limit(120s)
   timeout = each(500ms, 1s, 2s, 1m)
