@@ -129,6 +129,8 @@ spec fn outcome_of(answer: Answer) -> Outcome {
 // Gives up on the process. Its oldest chunk is lost, since that may be what broke it, and so a run
 // always moves on. The rest are to be sent again. Returns false if it owed nothing.
 pub fn Backlog.abandon_process(edit self, loss: Loss) -> Bool {
+  // A process can only lose a chunk that it was given.
+  claim if result { old @sent_count > 0 }
   claim result == (old @decided.size < @pushed.size)
   claim @decided == if result { old @decided + [Outcome.lost(loss)] } else { old @decided }
   claim @sent_count == 0 and @pushed == old @pushed and @popped_count() == old @popped_count()

@@ -292,6 +292,29 @@ test "a worker that dies before it's given a chunk costs none" with scenarios {
   })
 }
 
+// The input stalls for a minute before some of these samples.
+type Trickle = List<(Bool, i32)> where it.size <= 24
+
+test "wherever the input stalls, workers that die meanwhile cost nothing" (
+  trickle: Trickle,
+  workers: Few,
+  queue: Few,
+) with scenarios {
+  set_time_limit(120s)
+  with_tool(() => {
+    process = start_command("{triangle} --workers {workers} --queue {queue} impatient")
+    for (stalls, sample) in trickle {
+      if stalls { _ = tasks.sleep(1m) }
+      process.type_text("{sample}\n")
+    }
+
+    process.close_input()
+    exit_code = process.wait_for_exit(1m)
+    expect process.stderr().lines().all(line => line.ends_with(", but no chunk was lost"))
+    expect process.stdout() == lines_of(trickle.map(step => Int(step.1))) and exit_code == 0
+  })
+}
+
 test "time spent suspended, as by Ctrl-Z, doesn't make a worker late" with scenarios {
   set_time_limit(120s)
   timeout = each(500ms, 1s, 2s, 1m)
