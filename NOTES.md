@@ -47,5 +47,6 @@
   Ctrl-Z, uses up at most a tenth of it each time, or 1 ms if that's more.
 - A worker is replaced however often it fails, and each failure costs at most one chunk.
 - A worker that fails, or doesn't exit, when it owes nothing gets a warning. Its answers stand, and
-  the exit code doesn't change.
+  the exit code doesn't change. It owes a chunk once the command has begun to send it, which it
+  doesn't do to a process that has already ended.
 - Workers share the command's standard error, and whatever they start is killed when they end.

@@ -130,13 +130,12 @@ spec fn outcome_of(answer: Answer) -> Outcome {
 // always moves on. The rest are to be sent again. Returns false if it owed nothing.
 pub fn Backlog.abandon_process(edit self, loss: Loss) -> Bool {
   // A process can only lose a chunk that it was given.
-  claim if result { old @sent_count > 0 }
-  claim result == (old @decided.size < @pushed.size)
+  claim result == (old @sent_count > 0)
   claim @decided == if result { old @decided + [Outcome.lost(loss)] } else { old @decided }
   claim @sent_count == 0 and @pushed == old @pushed and @popped_count() == old @popped_count()
 
+  if @sent_count == 0 { return false }
   @sent_count = 0
-  if @unanswered.is_empty() { return false }
   @decide_oldest(:lost(loss))
   true
 }

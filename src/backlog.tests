@@ -64,7 +64,11 @@ test "whatever a worker does, each chunk gets one outcome, in order, and never a
     }
   }
 
-  while backlog.abandon_process(:timed_out) {}
+  loop {
+    _ = backlog.send_up_to(1)
+    if not backlog.abandon_process(:timed_out) { break }
+  }
+
   for expected in 0..pushed {
     (start, outcome) = backlog.pop() else panic("a chunk has no outcome")
     expect start == expected

@@ -1,6 +1,6 @@
 // The worker processes. They take the chunks in turn, and one that ends is replaced.
 import children { Children }
-import exec
+import exec { Exec }
 import streams { LineReader }
 import system
 import tasks
@@ -99,14 +99,10 @@ pub fn Pool.send(edit self, start: Size, values: [Int]) {
   @sent_count += 1
   @sent = proof_only(@sent + [Queued { start, values }])
   @workers[slot].backlog.push(start, values)
-  @feed(slot)
 }
 
 // Ends each worker's input after its last chunk, which makes one that buffers its answers flush.
-pub fn Pool.close(edit self) {
-  @is_closed = true
-  for slot in 0..@workers.size { @feed(slot) }
-}
+pub fn Pool.close(edit self) { @is_closed = true }
 
 // Waits for the outcome of the oldest chunk, which has to be the one at `start`. All the workers
 // are served meanwhile.
@@ -157,6 +153,11 @@ fn Pool.serve_until(edit self, is_done: fn(Pool) -> Bool) -> Bool {
   var left = @timeout
   while not is_done(self) {
     if left <= 0s { return false }
+
+    // Only a wait writes to the workers. If they were fed sooner, one could die in between, and
+    // lose a chunk that it had never seen.
+    for slot in 0..@workers.size { @feed(slot) }
+
     began = Clock.monotonic()
     tasks.limit_waits(min(left, longest_wait), () => @children.wait())
     while not tasks.is_canceled() and @children.next() is some(event) { @handle(event) }
@@ -171,7 +172,7 @@ fn Pool.handle(edit self, take event: children.Event<Int>) {
   match take event {
     :output(slot, bytes) => @read_answers(slot, bytes)
     :error(_, _) => panic("a worker's errors aren't piped")
-    :writable(slot) => @feed(slot)
+    :writable(_) => {}  // It's fed before the next wait.
     :exited(slot, result) => @note_exit(slot, result.status)
   }
 }
@@ -179,15 +180,28 @@ fn Pool.handle(edit self, take event: children.Event<Int>) {
 // Gives a worker as much of its backlog as it has room for, in a new process if it needs one.
 fn Pool.feed(edit self, slot: Int) {
   edit worker = @workers[slot]
-  if worker.process is :gone and worker.backlog.has_unsent() {
-    _ = @children.add(slot, start_process(@command))  // A failure comes back as an exit.
-    worker.process = :running
-    worker.lines = line_reader(@length)
+  if worker.backlog.has_unsent() {
+    match worker.process {
+      :running => if has_ended(@children, slot) { return }  // The next wait reports that.
+      :stopping => return
+      :gone => {
+        _ = @children.add(slot, start_process(@command))  // A failure comes back as an exit.
+        worker.process = :running
+        worker.lines = line_reader(@length)
+      }
+    }
+
+    // A process that takes no input owes the chunk all the same, or it could be replaced forever.
+    worker.backlog.send_each(line => @children.send(slot, line) is not :full)
   }
 
-  if worker.process is not :running { return }
-  worker.backlog.send_each(line => @children.send(slot, line) is :queued)
-  if @is_closed and not worker.backlog.has_unsent() { @children.close(slot) }
+  if @is_closed and worker.process is :running and not worker.backlog.has_unsent() {
+    @children.close(slot)
+  }
+}
+
+fn has_ended(processes: Children<Int>, slot: Int) -> Bool {
+  Exec.has_ended(processes.child(slot) else return true)
 }
 
 // A last line with no ending is never read, since its last number may have been cut short.
@@ -230,8 +244,6 @@ fn Pool.note_exit(edit self, slot: Int, status: exec.ExitStatus) {
       :timed_out | :too_large | :canceled => panic("only a worker that's stopping is cut short")
     })
   }
-
-  @feed(slot)
 }
 
 fn Pool.blame(edit self, slot: Int, loss: Loss) {

@@ -83,6 +83,7 @@ test "chunks that don't fit in a worker's pipe wait for room, and each is sent o
   }
 
   pool.close()
+  pool.feed(0)
   expect pool.workers[0].backlog.has_unsent()
   expect pool.receive(0) == :lost(:skipped)
   expect Exec.stdin_of(0) == requests
