@@ -25,6 +25,11 @@ triangle 1024
   | { sleep 5; cat; } > out
 cmp in out
 
+# Lines that answer no chunk cost little, even when short chunks make the queue long.
+seq 1 5000000 > in
+timeout 60 "$PROGRAM" --length 1 --hop 1 --window 1 --in in sed p > out 2> err
+cmp in out
+
 # What's held doesn't grow with the recording. A bad sample ends each run, so its last gap is all
 # that had been read and not yet written. That's at most the queues and 64 KB of output.
 for count in 300000 3000000; do
