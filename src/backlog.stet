@@ -52,6 +52,10 @@ pub type Backlog {
     chunk = @pushed[@decided.size + i]
     request.start == chunk.start and request.line == request_line(chunk.start, chunk.values)
   }
+  // The unanswered chunks are in the order of their starts, for a binary search.
+  claim every later in @decided.size..@pushed.size {
+    every earlier in @decided.size..later { @pushed[earlier].start < @pushed[later].start }
+  }
   claim every i, entry in @outcomes {
     index = @decided.size - @outcomes.size + i
     entry.0 == @pushed[index].start and entry.1 == @decided[index]
@@ -76,6 +80,7 @@ pub fn Backlog.new() -> Backlog {
 }
 
 pub fn Backlog.push(edit self, start: Size, values: [Int]) {
+  require @unanswered.is_empty() or @unanswered[@unanswered.size - 1].start < start
   claim @pushed == old @pushed + [Queued { start, values }]
   claim @decided == old @decided and @popped_count() == old @popped_count()
 
@@ -96,6 +101,7 @@ pub fn Backlog.accept(edit self, take answer: Answer) -> Bool {
   spec oldest = old @decided.size
   claim result == any i in oldest..oldest + old @sent_count { @pushed[i].start == old answer.start }
   claim if not result { self == old self }
+
   // A worker can write any number of stray lines, so one costs little however long the queue is.
   claim if not result { cost.steps() <= 1000 }
   claim @pushed == old @pushed and @popped_count() == old @popped_count()
@@ -112,9 +118,15 @@ pub fn Backlog.accept(edit self, take answer: Answer) -> Bool {
       }
   }
 
-  var skipped = 0
-  while skipped < @sent_count and @unanswered[skipped].start != answer.start { skipped += 1 }
-  if skipped == @sent_count { return false }
+  // Nearly every answer is to the oldest chunk, which needs no search.
+  is_oldest = @sent_count > 0 and @unanswered[0].start == answer.start
+  skipped = if is_oldest {
+    0
+  } else {
+    @sent_count.partition_point(i => @unanswered[i].start < answer.start)
+  }
+
+  if skipped == @sent_count or @unanswered[skipped].start != answer.start { return false }
 
   @accepted = proof_only(@accepted + [answer])
   @sent_count -= skipped + 1
