@@ -10,6 +10,16 @@
 - **What is exact, when a filtered sample isn't a whole number?** It's written as a fraction.
 - **Which formats?** The spec gives none, for the recording or for the workers. Both are lines of
   decimal integers, so that nothing is rounded on the way and a gap can be told from silence.
+- **Should a full disk's half-written output be cut back?** It's left as it is, so the file can end
+  in `1146` for `114628`, against rule 5. The last gap covers that sample, and the exit code is 3.
+  The command could shorten the file, but other programs may be writing to it too.
+- **Should a run give up on a filter that keeps failing?** It carries on to the end. One that always
+  hangs, or holds its answers back without flushing, can cost the whole timeout for every chunk. It
+  could instead stop after some number of losses in a row.
+- **Should a filter be allowed to exit after each chunk?** It has to keep reading, or every other
+  chunk is a gap. A chunk could instead be sent again after a worker that has answered exits with 0.
+- **Should the output be refused if it's the recording's own file?** It isn't. With `>>` it's added
+  to the recording. With `>` the shell has already emptied that, and the run exits with 0.
 
 ## Rules that must always hold
 1. Chunks start at zero and step by exactly the hop, and no sample of my recording is left out.
@@ -36,7 +46,9 @@
 - `--gaps` is refused if it's the file or pipe of the recording, the window or the output, even by
   `<`, `>` or `|`. It may share a terminal. If it's where standard error goes, its rows appear among
   the messages.
-- A blank line in the recording is refused, and so is one of over 4,096 bytes.
+- A blank line in the recording is refused, and so is one of over 4,096 bytes with its ending.
+- A recording in a file is read up to the size that it had at the start. If it's found to have become
+  shorter, the run stops early.
 - An answer with the right label and anything else wrong makes that chunk a gap, and the worker
   carries on. So a filter can decline a chunk by answering with just its label.
 - An answer to a later chunk makes gaps of the worker's earlier ones.
