@@ -1,6 +1,5 @@
 // One worker's queue of chunks, and the rules for what becomes of each. It outlives the worker's
 // process, so a crash loses only the chunk that was being worked on.
-import cost
 import ./protocol { Answer, request_line }
 
 // Why a chunk never made it into the output.
@@ -101,9 +100,6 @@ pub fn Backlog.accept(edit self, take answer: Answer) -> Bool {
   spec oldest = old @decided.size
   claim result == any i in oldest..oldest + old @sent_count { @pushed[i].start == old answer.start }
   claim if not result { self == old self }
-
-  // A worker can write any number of stray lines, so one costs little however long the queue is.
-  claim if not result { cost.steps() <= 1000 }
   claim @pushed == old @pushed and @popped_count() == old @popped_count()
   claim if result {
     last = @decided.size - 1

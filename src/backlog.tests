@@ -43,6 +43,17 @@ test "a crash loses the oldest chunk, and the others are sent again" {
   expect backlog.send_up_to(9) == ["@2 1\n", "@4 1\n"]
 }
 
+// Comparing each label with each chunk would take far longer than a test may.
+test "a stray label costs little, wherever it falls and however long the queue is" {
+  count = 500_000
+  shift = each(0, 2 * count, 4 * count)  // before the chunks, between them or after them
+  var backlog = backlog_of(List.filled_by(count, i => 2 * (count + i)))
+  backlog.send_each(_ => true)
+  for i in 0..count {
+    expect not backlog.accept(Answer { start: shift + 2 * i + 1, values: none })
+  }
+}
+
 type Step = push | send(u8) | answer(u8) | crash
 
 test "whatever a worker does, each chunk gets one outcome, in order, and never another's answer" (
