@@ -1,23 +1,6 @@
 # Notes
 
 ## Open questions about the spec
-- **What happens at the start of the recording?** The spec wants starts that begin at zero, and the
-  same window sum at every sample. If the first chunk began at the first sample, fewer windows would
-  overlap the early samples than the rest, and a window that begins with 0 would erase the first.
-  So the recording gets a lead-in of `length - hop` silent samples, and starts count from the
-  beginning of that. Silence also fills out the last chunks. Neither is in the output, and gaps are
-  named by the recording's own sample numbers.
-- **What is exact, when a filtered sample isn't a whole number?** It's written as a fraction.
-- **Which formats?** The spec gives none, for the recording or for the workers. Both are lines of
-  decimal integers, so that nothing is rounded on the way and a gap can be told from silence.
-- **Should a full disk's half-written output be cut back?** It's left as it is, so the file can end
-  in `1146` for `114628`, against rule 5. The last gap covers that sample, and the exit code is 3.
-  The command could shorten the file, but other programs may be writing to it too.
-- **Should a run give up on a filter that keeps failing?** It carries on to the end. One that always
-  hangs, or holds its answers back without flushing, can cost the whole timeout for every chunk. It
-  could instead stop after some number of losses in a row.
-- **Should a filter be allowed to exit after each chunk?** It has to keep reading, or every other
-  chunk is a gap. A chunk could instead be sent again after a worker that has answered exits with 0.
 - **Should the output be refused if it's the recording's own file?** It isn't. With `>>` it's added
   to the recording. With `>` the shell has already emptied that, and the run exits with 0.
 
@@ -26,20 +9,35 @@
 2. The windows over every sample, even the first and the last, add up to the same constant. A window
    and hop for which they don't are refused.
 3. Normalizing loses nothing: a filter that changes nothing gives me back exactly my recording.
-4. Every chunk that is sent is either added into the output, once and in its own place, or reported
-   as a gap with its exact sample range.
-5. A sample in a gap never looks like a measurement: it is neither zero nor a partial sum.
+4. However often a chunk is sent, it is either added into the output, once and in its own place, or
+   reported as one gap with its exact sample range, and never both.
+5. A sample in a gap never looks like a measurement: it is neither zero nor a partial sum. The one
+   exception is what a full disk leaves, as below.
 6. A slow worker holds the stream back. Nothing is dropped for it, and memory doesn't grow with the
    length of the recording.
+7. A chunk is lost to a worker's exit only if that process had answered nothing, and no chunk is sent
+   again forever.
 
 ## Other rules
+- The recording gets a lead-in of `length - hop` silent samples, and starts count from the beginning
+  of that. Without it, fewer windows would overlap the early samples than the rest. Silence also
+  fills out the last chunks. Neither is in the output, and gaps are named by the recording's own
+  sample numbers.
+- The recording and the workers' chunks are lines of decimal integers, so that nothing is rounded on
+  the way and a gap can be told from silence.
 - A gap covers all of its chunk, even where the weight is 0, since a filter can move sound there.
   The gaps of neighboring chunks may overlap, and are listed separately, in order.
-- A fraction's denominator is the size of the constant. It isn't reduced.
-- If a run stops early, for a bad sample, a failed write or a signal, all that was sent and not yet
-  written is reported as one last gap. The output has no `nan` lines for it, and just ends, with a
-  whole line. Only a write that a disk or a terminal takes in part can leave more: under 4,096 bytes
-  of that gap's first samples, the last of them perhaps cut short. The gap is what counts.
+- A sample that isn't whole is written as an exact fraction, whose denominator is the size of the
+  constant. It isn't reduced.
+- If a run stops early, for a bad sample, a failed write, a signal or `--give-up`, all that was sent
+  and not yet written is reported as one last gap. The output has no `nan` lines for it, and just
+  ends, with a whole line.
+- Only a write that a disk or a terminal takes in part can leave more: under 4,096 bytes of the last
+  gap's first samples, perhaps ending in `1146` for `114628`. That's left as it is, since other
+  programs may be writing to the file too. The gap is what counts.
+- A run gives up, with exit code 2, just when its first `--give-up` chunks are all lost because a
+  process ended, timed out or had to be replaced, even if no chunk follows. Each has its gap, and the
+  output ends after the `nan` lines of the samples that no later chunk overlaps.
 - A failed write to the `--gaps` file stops the run, and any part of that row is taken back. If the
   last gap can't be listed, a message says so, and the exit code is still that of the first failure.
   A file that can't be created is a bad option. Like the output, the list isn't synced to the disk.
@@ -54,10 +52,16 @@
 - An answer to a later chunk makes gaps of the worker's earlier ones.
 - A worker's line that answers no waiting chunk is ignored, with one warning for each worker. So is
   a last line with no ending, without the warning, since it may have been cut short.
-- A worker whose line passes 64 bytes a sample, plus 1,024, is replaced as if it had crashed.
+- A worker whose line passes 64 bytes a sample, plus 1,024, is replaced as if it had timed out.
 - The timeout only runs while the command is waiting for that worker. Suspending the command, as by
   Ctrl-Z, uses up at most a tenth of it each time, or 1 ms if that's more.
-- A worker is replaced however often it fails, and each failure costs at most one chunk.
+- Unless the run gives up, a worker is replaced however often it fails, and each failure costs at
+  most one chunk.
+- If a process that has answered a chunk, even badly or by declining it, exits or dies of a signal,
+  all that it owes go to a new process, in order, and the timeout starts again. Unless it exited
+  with 0, a warning says how it ended. The exit code doesn't change.
+- A process that ends without having answered loses the oldest chunk that it owes. So does one that's
+  stopped for using the terminal, whatever it has answered.
 - A worker that fails, or doesn't exit, when it owes nothing gets a warning. Its answers stand, and
   the exit code doesn't change. It owes a chunk once the command has begun to send it, which it
   doesn't do to a process that has already ended.
