@@ -52,6 +52,14 @@ overlap-add: gap in samples 8 to 11: the worker didn't answer in time
 END
 if kill -0 "$(cat sleeper)" 2> /dev/null; then echo "the worker's child survived"; exit 1; fi
 
+# The output can't be added to the recording.
+seq 1 5 > rec
+code=0
+"$PROGRAM" --length 4 --hop 2 --window 0,1,2,1 --in rec cat >> rec 2> err || code=$?
+seq 1 5 | diff - rec
+[ "$code" = 2 ]
+echo 'overlap-add: standard output is the same file as the recording' | diff - err
+
 # The list of gaps can't replace a recording or an output that the shell has opened.
 expect_exit 2 --gaps in cat
 grep -q 'is one of the inputs' err
