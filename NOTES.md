@@ -1,8 +1,8 @@
 # Notes
 
 ## Open questions about the spec
-- **Should the output be refused if it's the recording's own file?** It isn't. With `>>` it's added
-  to the recording. With `>` the shell has already emptied that, and the run exits with 0.
+- **Should a run be refused if only its messages go to the recording, as by `2>> rec`?** It isn't, so
+  any messages are added to that file. A refusal would have nowhere to say why.
 
 ## Rules that must always hold
 1. Chunks start at zero and step by exactly the hop, and no sample of my recording is left out.
@@ -17,6 +17,7 @@
    length of the recording.
 7. A chunk is lost to a worker's exit only if that process had answered nothing, and no chunk is sent
    again forever.
+8. The output never goes into my recording or window file.
 
 ## Other rules
 - The recording gets a lead-in of `length - hop` silent samples, and starts count from the beginning
@@ -41,6 +42,9 @@
 - A failed write to the `--gaps` file stops the run, and any part of that row is taken back. If the
   last gap can't be listed, a message says so, and the exit code is still that of the first failure.
   A file that can't be created is a bad option. Like the output, the list isn't synced to the disk.
+- A run is refused if its standard output is the same ordinary file as the recording or the window,
+  even one that `>` has emptied. That's before any worker starts or the `--gaps` file is touched. If
+  standard error is one of those files too, as after `2>&1`, it exits with 2 and no message.
 - `--gaps` is refused if it's the file or pipe of the recording, the window or the output, even by
   `<`, `>` or `|`. It may share a terminal. If it's where standard error goes, its rows appear among
   the messages.

@@ -50,6 +50,14 @@ fn default_queue(length: Count) -> Count {
   max(32768.ceil_div(length), 4)
 }
 
+// Says which of the inputs this stream has been redirected to, if any. Only an ordinary file
+// counts, since a terminal or a socket keeps what's written apart from what's read.
+fn input_under(stream: Path, options: Options) -> Text? {
+  if io.stat(stream)?.kind != :file { return none }
+  if io.is_same_file(stream, options.input?.path() else "/dev/stdin") { return "the recording" }
+  if io.is_same_file(stream, try options.window_file?.path()) { "the window" } else { none }
+}
+
 fn would_overwrite_input(options: Options) -> Bool {
   gaps = options.gaps else return false
   (options.input is some(input) and io.is_same_file(gaps.path(), input.path()))
@@ -75,6 +83,12 @@ fn read_window(options: Options) -> Text {
 }
 
 fn run(options: Options) -> Ending {
+  if input_under("/dev/stdout", options) is some(spoiled) {
+    // After `2>&1`, the message would spoil the file too.
+    if input_under("/dev/stderr", options) is not none { return :refused }
+    return complain(:refused, "standard output is the same file as {spoiled}")
+  }
+
   if would_overwrite_input(options) { return complain(:refused, "--gaps is one of the inputs") }
   if options.gaps is some(file) and is_redirected(file.path(), "/dev/stdout") {
     return complain(:refused, "--gaps is the file that the samples go to")

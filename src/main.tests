@@ -359,7 +359,9 @@ test "whatever fails, each sample is right or in a reported gap" with scenarios 
       }
       2 => {
         expect found.stdout == ""
-        expect found.stderr.contains("can't start smear") or found.stderr.contains("standard input")
+        expect found.stderr.contains("can't start smear")
+          or found.stderr.contains("standard input")
+          or found.stderr.starts_with("overlap-add: \"/dev/stdout\": ")  // It may be the recording.
       }
       else => expect without_reasons(found) == expected
     }
