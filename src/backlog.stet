@@ -1,5 +1,5 @@
 // One worker's queue of chunks, and the rules for what becomes of each. It outlives the worker's
-// process, so a crash loses only the chunk that was being worked on.
+// process, so a crash loses at most the chunk that was being worked on.
 import ./protocol { Answer, request_line }
 
 // Why a chunk never made it into the output.
@@ -30,6 +30,9 @@ pub fn Loss.reason(self) -> Text {
 
 pub type Outcome = answered(List<Int>) | lost(Loss)
 
+// What became of the chunks that a process owed when it was given up on.
+pub type Debt = nothing_owed | sent_again | oldest_lost
+
 type Request { start: Size, line: Text }
 
 // A chunk as it was given to a worker's queue.
@@ -43,6 +46,8 @@ pub type Backlog {
   outcomes: Deque<(Size, Outcome)> = Deque(),
   unanswered: Deque<Request> = Deque(),
   pub readonly sent_count: Size = 0,  // how many of `unanswered` the current process has been given
+  pub readonly has_answered: Bool = false,  // whether it has answered any chunk, even badly
+  pub readonly resend_count: Size = 0,  // how many processes were abandoned owing chunks
 }
   // A chunk is in just one place: popped, waiting to be popped, or unanswered.
   claim @outcomes.size <= @decided.size and @decided.size + @unanswered.size == @pushed.size
@@ -59,6 +64,8 @@ pub type Backlog {
     index = @decided.size - @outcomes.size + i
     entry.0 == @pushed[index].start and entry.1 == @decided[index]
   }
+  // No chunk is sent again forever, since each time takes one more chunk with an outcome.
+  claim @resend_count + (if @has_answered { 1 } else { 0 }) <= @decided.size
   // No chunk gets another's answer.
   claim every i, outcome in @decided { is_own(outcome, @pushed[i].start, @accepted) }
 
@@ -73,7 +80,7 @@ pub spec fn is_own(outcome: Outcome, start: Int, answers: [Answer]) -> Bool {
 pub spec fn Backlog.popped_count(self) -> Int { @decided.size - @outcomes.size }
 
 pub fn Backlog.new() -> Backlog {
-  claim result.pushed.size == 0 and result.accepted.size == 0
+  claim result.pushed.size == 0 and result.accepted.size == 0 and not result.has_answered
 
   Backlog {}
 }
@@ -99,7 +106,7 @@ pub fn Backlog.send_each(edit self, send: fn(Str) -> Bool) {
 pub fn Backlog.accept(edit self, take answer: Answer) -> Bool {
   spec oldest = old @decided.size
   claim result == any i in oldest..oldest + old @sent_count { @pushed[i].start == old answer.start }
-  claim if not result { self == old self }
+  claim if result { @has_answered } else { self == old self }
   claim @pushed == old @pushed and @popped_count() == old @popped_count()
   claim if result {
     last = @decided.size - 1
@@ -130,6 +137,7 @@ pub fn Backlog.accept(edit self, take answer: Answer) -> Bool {
   @decide_oldest(
     if take answer.values is some(values) { :answered(values) } else { :lost(:bad_answer) }
   )
+  @has_answered = true
   true
 }
 
@@ -137,18 +145,29 @@ spec fn outcome_of(answer: Answer) -> Outcome {
   if answer.values is some(values) { :answered(values) } else { :lost(:bad_answer) }
 }
 
-// Gives up on the process. Its oldest chunk is lost, since that may be what broke it, and so a run
-// always moves on. The rest are to be sent again. Returns false if it owed nothing.
-pub fn Backlog.abandon_process(edit self, loss: Loss) -> Bool {
-  // A process can only lose a chunk that it was given.
-  claim result == (old @sent_count > 0)
-  claim @decided == if result { old @decided + [Outcome.lost(loss)] } else { old @decided }
+// Gives up on the process, and leaves what it owes to be sent again. If it hadn't answered any
+// chunk, or had to be stopped, its oldest is lost, since that may be what broke it. So a run always
+// moves on.
+pub fn Backlog.abandon_process(edit self, loss: Loss) -> Debt {
+  // A process can only lose a chunk that it was given, and not by ending once it has answered one.
+  claim (result is :nothing_owed) == (old @sent_count == 0)
+  claim (result is :sent_again)
+    == (old @sent_count > 0 and old @has_answered and loss is :exited(_) | :killed(_))
+  claim @decided
+    == if result is :oldest_lost { old @decided + [Outcome.lost(loss)] } else { old @decided }
+  claim @resend_count == old @resend_count + if result is :nothing_owed { 0 } else { 1 }
   claim @sent_count == 0 and @pushed == old @pushed and @popped_count() == old @popped_count()
 
-  if @sent_count == 0 { return false }
-  @sent_count = 0
-  @decide_oldest(:lost(loss))
-  true
+  // The next process gets no credit for this one's answers.
+  claim not @has_answered
+
+  had_answered = replace(edit @has_answered, false)
+  if replace(edit @sent_count, 0) == 0 { return :nothing_owed }
+
+  is_spared = had_answered and loss is :exited(_) | :killed(_)
+  if not is_spared { @decide_oldest(:lost(loss)) }
+  @resend_count += 1
+  if is_spared { :sent_again } else { :oldest_lost }
 }
 
 fn Backlog.decide_oldest(edit self, take outcome: Outcome) {

@@ -35,12 +35,37 @@ test "an answer counts only once, and only for a chunk that was sent" {
   expect backlog.pop() is none
 }
 
-test "a crash loses the oldest chunk, and the others are sent again" {
+test "a crash before any answer loses the oldest chunk, and the others are sent again" {
   var backlog = backlog_of([0, 2, 4])
   expect backlog.send_up_to(2).size == 2
-  expect backlog.abandon_process(:exited(3))
+  expect backlog.abandon_process(:exited(3)) == :oldest_lost
   expect backlog.pop() == (0, :lost(:exited(3)))
   expect backlog.send_up_to(9) == ["@2 1\n", "@4 1\n"]
+}
+
+test "after any answer, an ending loses nothing, but the next process has to answer too" {
+  ending = each(Loss.exited(0), :exited(3), :killed(9))
+  answer = each(Answer { start: 0, values: [7] }, Answer { start: 0, values: none })
+  var backlog = backlog_of([0, 2, 4])
+  expect backlog.send_up_to(3).size == 3 and backlog.accept(answer)
+  expect backlog.pop() is some((0, _))
+
+  expect backlog.abandon_process(ending) == :sent_again
+  expect backlog.send_up_to(9) == ["@2 1\n", "@4 1\n"]
+  expect backlog.pop() is none
+
+  expect not backlog.accept(answer)
+  expect backlog.abandon_process(ending) == :oldest_lost
+  expect backlog.pop() == (2, :lost(ending))
+}
+
+test "a process that has to be stopped loses its oldest chunk, whatever it has answered" {
+  loss = each(Loss.timed_out, :endless_line, :needs_terminal)
+  var backlog = backlog_of([0, 2])
+  expect backlog.send_up_to(2).size == 2 and backlog.accept(Answer { start: 0, values: [7] })
+  expect backlog.abandon_process(loss) == :oldest_lost
+  expect backlog.pop() == (0, :answered([7]))
+  expect backlog.pop() == (2, :lost(loss))
 }
 
 // Comparing each label with each chunk would take far longer than a test may.
@@ -77,7 +102,7 @@ test "whatever a worker does, each chunk gets one outcome, in order, and never a
 
   loop {
     _ = backlog.send_up_to(1)
-    if not backlog.abandon_process(:timed_out) { break }
+    if backlog.abandon_process(:timed_out) is :nothing_owed { break }
   }
 
   for expected in 0..pushed {

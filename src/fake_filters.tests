@@ -22,6 +22,8 @@ fn answer(start: Int, values: [Int]) {
 // - `moody` is like `smear`, but fails in a different way at each of the starts above.
 // - `stuck` never reads its input.
 // - `steady` changes nothing, and takes 100 ms over each chunk.
+// - `once` changes nothing, and exits with 0 after one chunk.
+// - `frail` is like `smear`, but exits with 3 on its third chunk.
 // - `impatient` changes nothing, and exits with 1 once it has had no input for 10 s.
 pub fn run_filter(name: Str) -> u8 {
   if name == "stuck" { _ = tasks.sleep(forever) }
@@ -29,7 +31,7 @@ pub fn run_filter(name: Str) -> u8 {
 }
 
 fn serve(name: Str) -> u8 {
-  var input = io.stdin()
+  var input = io.stdin(), count = 0
   patience = if name == "impatient" { 10s } else { forever }
   while tasks.limit_waits(patience, () => input.read_line()) is some(line) {
     numbers = line[1..].words().map(word => word.to_int() else panic("a request has integers"))
@@ -49,12 +51,16 @@ fn serve(name: Str) -> u8 {
       }
     }
 
+    count += 1
+    if name == "frail" and count == 3 { return 3 }
     if name == "steady" { _ = tasks.sleep(100ms) }
-    if name is "same" | "steady" | "impatient" {
+    if name is "same" | "steady" | "impatient" | "once" {
       answer(start, values)
     } else {
       answer(start, smear(values))
     }
+
+    if name == "once" { break }
   }
 
   0

@@ -221,10 +221,14 @@ fn window_options(weights: [Int], hop: Int) -> Text {
 
 fn lines_of(recording: [Int]) -> Text { recording.map(sample => "{sample}\n").join("") }
 
+fn is_warning(line: Str) -> Bool {
+  line.ends_with(", but no chunk was lost") or line.ends_with(", so its chunks are sent again")
+}
+
 // A gap's reason depends on timing: a skip may only show when the worker times out or exits. So
-// does whether a worker was idle when it died. The pool's own tests cover the reasons.
+// does what a worker owed when it died. The pool's own tests cover the reasons and the warnings.
 fn without_reasons(result: CommandResult) -> CommandResult {
-  gaps = result.stderr.lines().filter(line => not line.contains(", but no chunk was lost"))
+  gaps = result.stderr.lines().filter(line => not is_warning(line))
   CommandResult { ..result, stderr: gaps.map(line => "{line.cut_last(':').0}\n").join("") }
 }
 
@@ -245,6 +249,22 @@ test "with any window, pool and failures, the result is the model's" (
     expect without_reasons(found) == model.expected(recording, weights, hop, start => {
       [skips_at, garbles_at, crashes_at, hangs_at].has(start)
     })
+  })
+}
+
+test "with any pool, workers that keep ending after they've answered cost nothing" (
+  workers: Few,
+  queue: Few,
+  drawn: Recording,
+) with scenarios {
+  set_time_limit(120s)
+  recording = drawn.map(sample => Int(sample))
+  with_tool(() => {
+    options = "{triangle} --workers {workers} --queue {queue}"
+    expect run_command("{options} once", lines_of(recording))
+      == CommandResult { stdout: lines_of(recording) }
+    expect without_reasons(run_command("{options} frail", lines_of(recording)))
+      == model.expected(recording, [0, 1, 2, 1], 2, _ => false)
   })
 }
 

@@ -123,8 +123,15 @@ pub fn Pool.receive(edit self, start: Size) -> Outcome {
   claim if succeeds and result is :answered(values) { values.size == @length }
 
   slot = @received_count % @workers.size
-  while not @serve_until(pool => pool.workers[slot].backlog.has_outcome()) {
-    @give_up(slot, :timed_out)
+  while not @workers[slot].backlog.has_outcome() {
+    // If the chunk is sent again, its new process gets the whole timeout.
+    resend_count = @workers[slot].backlog.resend_count
+    is_in_time = @serve_until(pool => {
+      queue = pool.workers[slot].backlog
+      queue.has_outcome() or queue.resend_count > resend_count
+    })
+
+    if not is_in_time { @give_up(slot, :timed_out) }
   }
 
   (found, outcome) = @workers[slot].backlog.pop() else panic("the chunk has an outcome")
@@ -247,8 +254,13 @@ fn Pool.note_exit(edit self, slot: Int, status: exec.ExitStatus) {
 }
 
 fn Pool.blame(edit self, slot: Int, loss: Loss) {
-  if not @workers[slot].backlog.abandon_process(loss) and loss is not :exited(0) {
-    reason = system.unquoted_line(loss.reason())
-    Log.line("overlap-add: {reason}, but no chunk was lost")
+  debt = @workers[slot].backlog.abandon_process(loss)
+  if loss is :exited(0) { return }
+
+  reason = system.unquoted_line(loss.reason())
+  match debt {
+    :nothing_owed => Log.line("overlap-add: {reason}, but no chunk was lost")
+    :sent_again => Log.line("overlap-add: {reason}, so its chunks are sent again")
+    :oldest_lost => {}  // Its gap gives the reason.
   }
 }

@@ -29,11 +29,29 @@ test "workers take turns and work at once, and their answers come back in order"
   expect Exec.stdin_of(1) == "@1 1 2\n"
 }
 
-test "a worker that dies in the middle of a line loses that chunk, and is replaced" {
+test "a worker that dies in the middle of its first answer loses that chunk, and is replaced" {
+  next_worker([:read_to_end, :stdout("hello\n@7 0 0\n@0 10 1")], code: 3)
+  next_worker([:read_to_end, :stdout("@1 1 1\n")])
+  expect outcomes(1, 2) == [:lost(:exited(3)), :answered([1, 1])]
+  expect Exec.stdin_of(1) == "@1 1 2\n"
+}
+
+test "one that dies in a later answer loses nothing, with a warning unless it exits with 0"
+    with Log = FakeLog.new() {
   next_worker([:read_to_end, :stdout("@0 0 0\n@1 10 1")], code: 3)
+  next_worker([:read_to_end, :stdout("@1 1 1\n")])
   next_worker([:read_to_end, :stdout("@2 2 2\n")])
-  expect outcomes(1, 3) == [:answered([0, 0]), :lost(:exited(3)), :answered([2, 2])]
-  expect Exec.stdin_of(1) == "@2 1 2\n"
+  expect outcomes(1, 3) == [:answered([0, 0]), :answered([1, 1]), :answered([2, 2])]
+  expect Exec.stdin_of(1) == "@1 1 2\n@2 1 2\n"
+  expect Exec.stdin_of(2) == "@2 1 2\n"
+  expect Log.lines == ["overlap-add: the worker exited with code 3, so its chunks are sent again"]
+}
+
+test "a chunk that's sent again gets the whole timeout, and no more" {
+  (delay, outcome) = each((59s, Outcome.answered([1, 1])), (62s, Outcome.lost(:timed_out)))
+  next_worker([:read_to_end, :stdout("@0 0 0\n"), :sleep(50s)], code: 3)
+  next_worker([:read_to_end, :sleep(delay), :stdout("@1 1 1\n")])
+  expect outcomes(1, 2) == [:answered([0, 0]), outcome]
 }
 
 test "a worker that hangs is replaced, however much else it prints" {

@@ -33,6 +33,28 @@ overlap-add: gap in samples $written to 99999: the run stopped early
 overlap-add: line 100001 isn't a 32-bit integer
 END
 
+# A filter may exit after each chunk.
+seq 1 12 > in
+expect_exit 0 head -n 1
+cmp in out
+diff /dev/null err
+
+# A passing crash costs nothing.
+seq 1 16 > in
+expect_exit 0 --workers 2 \
+  sh -c 'n=0; while read -r l; do n=$((n+1)); if [ $n = 3 ]; then kill -9 $$; fi; echo "$l"; done'
+cmp in out
+[ "$(sort -u err)" = 'overlap-add: the worker was killed by signal 9, so its chunks are sent again' ]
+
+# A chunk that always crashes the filter is sent again once, and is then one gap.
+seq 1 8 > in
+expect_exit 1 sh -c 'while read -r l; do case $l in "@4 "*) exit 3;; esac; echo "$l"; done'
+[ "$(echo $(cat out))" = '1 2 nan nan nan nan 7 8' ]
+diff - err <<'END'
+overlap-add: the worker exited with code 3, so its chunks are sent again
+overlap-add: gap in samples 2 to 5: the worker exited with code 3
+END
+
 # A crash and a hang each cost one chunk, and the hung worker's own child is killed with it.
 seq 1 12 > in
 cat > worker <<'END'
