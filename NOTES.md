@@ -38,7 +38,8 @@
   programs may be writing to the file too. The gap is what counts.
 - A run gives up, with exit code 2, just when its first `--give-up` chunks are all lost because a
   process ended, timed out or had to be replaced, even if no chunk follows. Each has its gap, and the
-  output ends after the `nan` lines of the samples that no later chunk overlaps.
+  output ends after the `nan` lines of the samples that no later chunk overlaps. A skip only
+  shows when a later chunk is answered, so without one it counts as a timeout or an ending.
 - A failed write to the `--gaps` file stops the run, and any part of that row is taken back. If the
   last gap can't be listed, a message says so, and the exit code is still that of the first failure.
   A file that can't be created is a bad option. Like the output, the list isn't synced to the disk.

@@ -28,6 +28,14 @@ pub fn Loss.reason(self) -> Text {
   }
 }
 
+// Whether a process ended, timed out or had to be replaced. One that skips a chunk or answers it
+// badly is still working.
+pub table is_breakdown(loss: Loss) -> Bool {
+  :exited(_) or :killed(_) or :not_started       => true
+  :timed_out or :endless_line or :needs_terminal => true
+  :skipped or :bad_answer or :run_stopped        => false
+}
+
 pub type Outcome = answered(List<Int>) | lost(Loss)
 
 // What became of the chunks that a process owed when it was given up on.

@@ -24,6 +24,9 @@ fn answer(start: Int, values: [Int]) {
 // - `steady` changes nothing, and takes 100 ms over each chunk.
 // - `once` changes nothing, and exits with 0 after one chunk.
 // - `frail` is like `smear`, but exits with 3 on its third chunk.
+// - `acts-` and some letters is like `smear`, but does what the letters say with the first chunks,
+//   at a hop of 2: `a` answers, `d` declines, `g` garbles, `s` skips, `x` exits, `h` hangs and `l`
+//   never ends its line.
 // - `impatient` changes nothing, and exits with 1 once it has had no input for 10 s.
 pub fn run_filter(name: Str) -> u8 {
   if name == "stuck" { _ = tasks.sleep(forever) }
@@ -49,6 +52,22 @@ fn serve(name: Str) -> u8 {
         answer(start, values[1..])
         continue
       }
+    }
+
+    match name.strip_prefix("acts-")?.get(start / 2) else 'a' {
+      'd' => {
+        answer(start, [])
+        continue
+      }
+      'g' => {
+        answer(start, values[1..])
+        continue
+      }
+      's' => continue
+      'x' => return 3
+      'h' => _ = tasks.sleep(forever)
+      'l' => loop { io.write_stdout(" ".repeat(1000)) }
+      else => {}
     }
 
     count += 1

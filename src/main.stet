@@ -6,11 +6,12 @@ import sockets
 import system
 import tasks
 import ./output { Output, OutputLost }
-import ./pipeline { NotASample }
+import ./pipeline { NeverWorked, NotASample }
 import ./pool { CannotStart, Interrupted, Pool }
 import ./window { BadWindow }
 
 type Count = Int where 1 <= it <= 1 << 31, "has to be from 1 to 2147483648"
+type GiveUp = Int where it >= 0, "has to be 0 or more"
 type Timeout = Duration where it > 0s, "has to be above 0s"
 
 // Runs a long recording through a filter that only handles short windows.
@@ -22,6 +23,7 @@ data Options {
   workers: Count = 1,      // how many copies of PROGRAM to run
   queue: Count?,           // chunks in a worker's queue (default: 32768 samples' worth, at least 4)
   timeout: Timeout = 60s,  // how long to wait for a worker's next answer
+  give_up: GiveUp = 10,    // stop if a worker ends or hangs on all of the first N chunks (0: never)
   round: Bool,             // write the nearest integer in place of an exact fraction
   input: cli.File?,        // the recording, with an integer on each line (default: standard input)
   gaps: cli.File?,         // where to list the gaps, as CSV
@@ -103,7 +105,8 @@ fn run(options: Options) -> Ending {
   if options.gaps is some(file) { output.list_gaps_in(path_for_gaps(file.path())) }
 
   queue = options.queue else default_queue(options.length)
-  pipeline.run(plan, edit input, edit pool, edit output, max_in_flight: options.workers * queue)
+  max_in_flight = options.workers * queue
+  pipeline.run(plan, edit input, edit pool, edit output, max_in_flight, options.give_up)
   if output.has_gaps { :has_gaps } else { :complete }
 }
 
@@ -119,6 +122,10 @@ fn run_and_report(options: Options) -> Ending {
       BadWindow(e) => complain(:refused, e.message)
       CannotStart(e) => complain(:refused, "can't start {options.program.text()}: {e.reason}")
       NotASample(e) => complain(:refused, "line {e.line_number} isn't a 32-bit integer")
+      NeverWorked(_) => complain(
+        :refused,
+        "the filter never worked, so the run stopped (--give-up {options.give_up})",
+      )
       io.Error(e) => complain(:refused, "{e}")
       OutputLost(e) => complain(:cut_short, "the output is incomplete: {e.cause}")
       Interrupted(_) => complain(:cut_short, "interrupted")

@@ -103,7 +103,9 @@ test "a bad window is refused" with scenarios {
 
 test "so are a bad option, a missing file and a missing program" with scenarios {
   with_tool(() => {
-    for option in ["--hop 0", "--workers 0", "--queue 0", "--timeout 0s"] {
+    for option in [
+      "--hop 0", "--workers 0", "--queue 0", "--timeout 0s", "--give-up=-1", "--give-up 1.5",
+    ] {
       expect run_command("{triangle} {option} same").exit_code == 2
     }
 
@@ -265,6 +267,95 @@ test "with any pool, workers that keep ending after they've answered cost nothin
       == CommandResult { stdout: lines_of(recording) }
     expect without_reasons(run_command("{options} frail", lines_of(recording)))
       == model.expected(recording, [0, 1, 2, 1], 2, _ => false)
+  })
+}
+
+fn never_worked(give_up: Int) -> Text {
+  "overlap-add: the filter never worked, so the run stopped (--give-up {give_up})\n"
+}
+
+test "a run gives up on a filter that never works, and the rest is one last gap" with scenarios {
+  with_tool(() => {
+    process = start_command("{triangle} --give-up 3 --workers 2 --gaps gaps.csv stuck")
+    process.type_text("1\n".repeat(40))
+    process.close_input()
+    expect process.wait_for_exit(181s) == 2
+    expect process.stdout() == "nan\n".repeat(4)
+    expect process.stderr().ends_with(never_worked(3))
+    expect read_file("gaps.csv") == """
+      first,last,reason
+      0,1,the worker didn't answer in time
+      0,3,the worker didn't answer in time
+      2,5,the worker didn't answer in time
+      4,39,the run stopped early
+
+      """
+  })
+}
+
+test "if the output can't be written on giving up, the last gap covers it" with scenarios {
+  with_tool(() => {
+    process = start_command("{triangle} --give-up 2 --in in stuck")
+    process.close_output()
+    expect process.wait_for_exit(1h) == 3
+    expect process.stderr().contains("gap in samples 0 to 2: the run stopped early\n")
+  })
+}
+
+test "a skipped chunk shows that the filter works" with scenarios {
+  with_tool(() => {
+    found = run_command("{triangle} --give-up 1 acts-saxx", "0\n".repeat(10))
+    expect without_reasons(found)
+      == model.expected(List.filled(10, 0), [0, 1, 2, 1], 2, start => start is 0 | 4 | 6)
+  })
+}
+
+// Skips are left out, since one that no answer follows only shows as a timeout or an exit.
+table Act  | letter: Str | breaks_down: Bool {
+  answers  | "a"         | false
+  declines | "d"         | false
+  garbles  | "g"         | false
+  exits    | "x"         | true
+  hangs    | "h"         | true
+  runs_on  | "l"         | true
+}
+
+type Acts = List<Act> where it.size <= 8
+type Patience = Int where 0 <= it <= 3
+type Short = Int where 0 <= it <= 14
+
+test "a run gives up just when the workers break down on all of its first chunks" (
+  acts: Acts,
+  give_up: Patience,
+  sample_count: Short,
+  workers: Few,
+  queue: Few,
+) with scenarios {
+  set_time_limit(120s)
+  recording = List.filled_by(sample_count, i => i * i - 20)
+  with_tool(() => {
+    options = "{triangle} --workers {workers} --queue {queue} --give-up {give_up}"
+    filter = "acts-{acts.map(act => "{act.letter}").join("")}"
+    found = run_command("{options} {filter}", lines_of(recording))
+
+    is_broken = 0 < give_up <= acts.size and acts[..give_up].all(act => act.breaks_down)
+    if is_broken and model.given_up(sample_count, 4, 2, give_up) is some(stopped) {
+      var expected = stopped
+
+      // The last gap reaches the end of the queues, and of one more chunk that waits for room.
+      written = expected.stdout.count("\n")
+      last = min(2 * (give_up + workers * queue), sample_count) - 1
+      if written <= last {
+        expected.stderr += "overlap-add: gap in samples {written} to {last}\n"
+      }
+
+      gaps = found.stderr.strip_suffix(never_worked(give_up)) else panic("it didn't give up")
+      expect without_reasons(CommandResult { ..found, stderr: gaps }) == expected
+    } else {
+      expect without_reasons(found) == model.expected(recording, [0, 1, 2, 1], 2, start => {
+        acts.get(start / 2) is some(act) and act is not :answers
+      })
+    }
   })
 }
 
@@ -442,7 +533,9 @@ test "whatever the disk does, the list has each gap, or else the run says so" wi
           == List.filled_by(12, i => if list.contains("\n{i},{i},") { "nan" } else { "3" })
       }
       2 | 3 => {
-        expect found.stdout == "" or found.exit_code == 3
+        // The faults reach the workers' writes too, so the first ten chunks can all be lost.
+        gave_up = found.stderr.ends_with(never_worked(10))
+        expect found.stdout == "nan\n".repeat(if gave_up { 10 } else { 0 }) or found.exit_code == 3
         never_began = list == "" and not found.stderr.contains("gap in")
         expect list == reported or never_began or found.stderr.contains("incomplete: \"gaps.csv\"")
       }

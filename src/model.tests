@@ -54,3 +54,23 @@ pub fn expected(
 
   result
 }
+
+// What's printed on giving up after `count` chunks, and the gaps of those chunks. It's none if the
+// recording has fewer.
+pub fn given_up(sample_count: Int, length: Int, hop: Int, count: Int) -> CommandResult? {
+  all = starts(sample_count, length, hop)
+  if all.size < count { return none }
+
+  var result = CommandResult { exit_code: 2 }
+  for start in all[..count] {
+    first = start - (length - hop)
+    last = min(first + length, sample_count) - 1
+    result.stderr += "overlap-add: gap in samples {max(first, 0)} to {last}\n"
+  }
+
+  for sample in 0..sample_count {
+    if all[count..].all(start => sample < start - (length - hop)) { result.stdout += "nan\n" }
+  }
+
+  result
+}

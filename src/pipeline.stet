@@ -14,10 +14,12 @@ import ./samples
 const max_line_bytes = 4096
 
 pub type NotASample { pub line_number: Int }
+pub type NeverWorked {}
 
 type Pipeline {
   cutter: Cutter,
   mixer: Mixer,
+  give_up: Int,
   tickets: Deque<Ticket>,  // for the chunks that are on their way, oldest first
 }
   claim @cutter.plan == @mixer.plan
@@ -46,13 +48,15 @@ spec fn Pipeline.is_in_step(self, pool: Pool, output: Output) -> Bool {
   @is_sound(pool, output) and output.added == @mixer.given
 }
 
-// Filters the whole recording, with at most `max_in_flight` chunks on their way at a time.
+// Filters the whole recording, with at most `max_in_flight` chunks on their way at a time. It
+// stops if the workers break down on each of the first `give_up` chunks, unless that's 0.
 pub fn run(
   plan: Plan,
   edit input: io.Reader,
   edit pool: Pool,
   edit output: Output,
   max_in_flight: Int,
+  give_up: Int,
 ) {
   require max_in_flight >= 1
   proved require pool.length == plan.length() and pool.sent.size == 0
@@ -80,7 +84,7 @@ pub fn run(
     is_cut_short(plan, recording, pool.sent, pool.received, output.written_count, output.gaps)
   }
 
-  var pipeline = Pipeline { cutter: Cutter(plan), mixer: Mixer(plan), tickets: Deque() }
+  var pipeline = Pipeline { cutter: Cutter(plan), mixer: Mixer(plan), give_up, tickets: Deque() }
   pipeline.stream(edit input, edit pool, edit output, max_in_flight) catch failure {
     // The first failure sets the exit code, and the last gap gets logged either way.
     pipeline.finish(edit output) catch lost {
@@ -170,6 +174,10 @@ fn Pipeline.settle_oldest(edit self, edit pool: Pool, edit output: Output) {
       settled = @mixer.settle(take ticket, none)
       output.report(settled.gap else panic("a lost chunk has a gap"), loss)
       output.add(settled.totals)
+      if @give_up > 0 and pool.breakdown_count == @give_up {
+        output.flush()
+        fail NeverWorked {}
+      }
     }
   }
 }

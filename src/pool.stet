@@ -4,7 +4,7 @@ import exec { Exec }
 import streams { LineReader }
 import system
 import tasks
-import ./backlog { Backlog, Loss, Outcome, Queued, is_own }
+import ./backlog { Backlog, Loss, Outcome, Queued, is_breakdown, is_own }
 import ./protocol
 
 // Keeps a worker's pipe topped up. The lines beyond this wait in its backlog.
@@ -32,6 +32,8 @@ pub type Pool {
   pub readonly is_closed: Bool = false,
   sent_count: Size = 0,
   received_count: Size = 0,
+  // How many chunks were lost to breakdowns before any had another outcome.
+  pub readonly breakdown_count: Size = 0,
   pub readonly sent: ProofOnly<List<Queued>> = proof_only([]),       // every chunk so far
   pub readonly received: ProofOnly<List<Outcome>> = proof_only([]),  // the oldest ones' outcomes
 }
@@ -136,6 +138,10 @@ pub fn Pool.receive(edit self, start: Size) -> Outcome {
 
   (found, outcome) = @workers[slot].backlog.pop() else panic("the chunk has an outcome")
   if found != start { panic("outcomes come in the order of their chunks") }
+  if @breakdown_count == @received_count and outcome is :lost(loss) and is_breakdown(loss) {
+    @breakdown_count += 1
+  }
+
   @received_count += 1
   @received = proof_only(@received + [outcome])
   outcome

@@ -77,6 +77,19 @@ test "chunks are lost one by one while a worker can't be restarted" {
   expect outcomes(1, 3) == [:lost(:exited(1)), :lost(:not_started), :lost(:not_started)]
 }
 
+test "those count as breakdowns, for as long as nothing else has come back" {
+  next_worker([:read_to_end], code: 1)
+  Exec.register_once("filter", Script { runnable: false })
+  next_worker([:read_to_end, :stdout("@2\n")])
+  next_worker([:read_to_end], code: 1)
+  var pool = Pool.start(exec.any_program("filter"), 1, length: 2, timeout: 1m)
+  for start in 0..4 { pool.send(start, [1, 2]) }
+  pool.close()
+  for start, count in [1, 2, 2, 2] {
+    expect pool.receive(start) is :lost(_) and pool.breakdown_count == count
+  }
+}
+
 test "a worker that never exits doesn't hold up the end" {
   next_worker([:read_to_end, :stdout("@0 0 0\n"), :sleep(100h)])
   began = Clock.monotonic()

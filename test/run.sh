@@ -2,6 +2,8 @@
 # Runs the built program, $PROGRAM, with real workers. It starts in an empty folder.
 set -eu
 
+nans() { seq "$1" | sed 's/.*/nan/'; }
+
 # Filters the file `in` with a triangular window, into out and err, and checks the exit code.
 expect_exit() {
   expected_code=$1
@@ -74,6 +76,34 @@ overlap-add: gap in samples 8 to 11: the worker didn't answer in time
 END
 if kill -0 "$(cat sleeper)" 2> /dev/null; then echo "the worker's child survived"; exit 1; fi
 
+# A run gives up on a filter that fails on its first 10 chunks, even if they're all that there are.
+for count in 40 18; do
+  seq 1 $count > in
+  expect_exit 2 --workers 3 false
+  nans 18 | diff - out
+  grep -q 'never worked.*--give-up' err
+done
+
+seq 1 40 > in
+expect_exit 2 --give-up 3 --workers 2 --timeout 200ms sleep 5
+nans 4 | diff - out
+grep -q 'never worked.*--give-up' err
+
+# It doesn't with fewer chunks, with 0, or once a chunk has been answered.
+seq 1 16 > in
+expect_exit 1 false
+nans 16 | diff - out
+
+seq 1 24 > in
+expect_exit 1 --give-up 0 false
+nans 24 | diff - out
+
+seq 1 10 > in
+expect_exit 1 --give-up 2 \
+  sh -c 'while read -r l; do case $l in "@2 "*|"@4 "*|"@6 "*) exit 3;; esac; echo "$l"; done'
+{ nans 8; seq 9 10; } | diff - out
+grep -q 'gap in samples 4 to 7' err
+
 # The output can't be added to the recording.
 seq 1 5 > rec
 code=0
@@ -83,6 +113,7 @@ seq 1 5 | diff - rec
 echo 'overlap-add: standard output is the same file as the recording' | diff - err
 
 # The list of gaps can't replace a recording or an output that the shell has opened.
+seq 1 12 > in
 expect_exit 2 --gaps in cat
 grep -q 'is one of the inputs' err
 seq 1 12 | cmp - in
