@@ -7,6 +7,7 @@ import ./plan { Plan }
 import ./pool { Pool }
 import ./rules {
   answers_of, are_cut_from, are_gaps_of, first_in, gaps_stay, is_complete, is_cut_short, is_span_of,
+  never_worked,
 }
 import ./samples
 
@@ -43,9 +44,16 @@ spec fn Pipeline.is_sound(self, pool: Pool, output: Output) -> Bool {
     and are_gaps_of(output.gaps, @cutter.plan, @mixer.answers, @cutter.sample_count)
 }
 
-// Whether the output also has all of the mixer's totals.
+// Whether the output also has all of the mixer's totals, and there's no cause to give up.
 spec fn Pipeline.is_in_step(self, pool: Pool, output: Output) -> Bool {
-  @is_sound(pool, output) and output.added == @mixer.given
+  @is_sound(pool, output)
+    and output.added == @mixer.given
+    and not never_worked(pool.received, @give_up)
+}
+
+// Whether there's cause to give up, and all of the mixer's totals have been written.
+spec fn Pipeline.has_given_up(self, pool: Pool, output: Output) -> Bool {
+  never_worked(pool.received, @give_up) and output.written_count == @mixer.given.size
 }
 
 // Filters the whole recording, with at most `max_in_flight` chunks on their way at a time. It
@@ -84,6 +92,17 @@ pub fn run(
     is_cut_short(plan, recording, pool.sent, pool.received, output.written_count, output.gaps)
   }
 
+  // It gives up only on a filter that never worked, and never goes on to another outcome from one.
+  claim if fails NeverWorked(_) { never_worked(pool.received, give_up) }
+  claim if never_worked(pool.received, give_up) { fails and pool.received.size == give_up }
+
+  // The output then has every sample that no later chunk overlaps.
+  claim every Pipeline.stream(streamed, _, _, _, _) failed _ {
+    if fails NeverWorked(_) {
+      output.written_count == min(first_in(plan, give_up), streamed.cutter.recording.size)
+    }
+  }
+
   var pipeline = Pipeline { cutter: Cutter(plan), mixer: Mixer(plan), give_up, tickets: Deque() }
   pipeline.stream(edit input, edit pool, edit output, max_in_flight) catch failure {
     // The first failure sets the exit code, and the last gap gets logged either way.
@@ -116,6 +135,8 @@ fn Pipeline.stream(
   claim if succeeds { output.written_count == output.added.size }
   claim io.printed() == output.written() or (fails and io.write_stdout failed _)
   claim @is_sound(pool, output) and @cutter.plan == old @cutter.plan
+  claim if fails NeverWorked(_) { @has_given_up(pool, output) }
+  claim if never_worked(pool.received, @give_up) { fails and pool.received.size == @give_up }
 
   // The stream is held back while the queues are full.
   claim before Pool.send(to, _, _) { to.sent.size - to.received.size < max_in_flight }
@@ -165,6 +186,8 @@ fn Pipeline.settle_oldest(edit self, edit pool: Pool, edit output: Output) {
 
   claim has_printed(old output.written(), output.written()) or (fails and io.write_stdout failed _)
   claim @is_sound(pool, output)
+  claim if fails NeverWorked(_) { @has_given_up(pool, output) }
+  claim if never_worked(pool.received, @give_up) { fails and pool.received.size == @give_up }
 
   outcome = pool.receive(@mixer.next_start)
   ticket = @tickets.pop_front() else panic("a chunk is on its way")

@@ -6,6 +6,7 @@ import system
 import tasks
 import ./backlog { Backlog, Loss, Outcome, Queued, is_breakdown, is_own }
 import ./protocol
+import ./rules { shows_life }
 
 // Keeps a worker's pipe topped up. The lines beyond this wait in its backlog.
 const max_queued_bytes = 256 << 10
@@ -39,6 +40,9 @@ pub type Pool {
 }
   claim @workers.size >= 1
   claim @received.size == @received_count <= @sent_count == @sent.size
+  claim @breakdown_count <= @received.size
+  claim every i in 0..@breakdown_count { not shows_life(@received[i]) }
+  claim @breakdown_count == @received.size or shows_life(@received[@breakdown_count])
   // The backlogs hold the chunks that were sent, dealt out in turn, and no others.
   claim every slot, worker in @workers {
     worker.backlog.pushed.size == turns(@sent_count, slot, @workers.size)

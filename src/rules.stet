@@ -46,6 +46,16 @@ pub spec fn is_cut_short(
     and are_gaps_of(gaps[..gaps.size - 1], plan, answers_of(outcomes), recording.size)
 }
 
+// Whether a chunk was answered, declined, skipped or answered badly, or no worker is to blame.
+pub spec fn shows_life(outcome: Outcome) -> Bool {
+  outcome is :answered(_) | :lost(:bad_answer | :skipped | :run_stopped)
+}
+
+// Whether the first `give_up` chunks have outcomes, and none of them shows a working filter.
+pub spec fn never_worked(outcomes: [Outcome], give_up: Int) -> Bool {
+  0 < give_up <= outcomes.size and every i in 0..give_up { not shows_life(outcomes[i]) }
+}
+
 // Whether these are the recording's first chunks, each multiplied by the window.
 pub spec fn are_cut_from(chunks: [Queued], plan: Plan, recording: [Sample]) -> Bool {
   every index, chunk in chunks {
