@@ -19,7 +19,8 @@ CASES = {
     "a worker that's slow to start": ("sh -c 'sleep 5; exec cat'", "cat", 0),
     "a reader that's slow to start": ("cat", "{ sleep 5; cat; }", 0),
     "a worker that declines every chunk": ("stdbuf -oL cut -d ' ' -f 1", "cat", 1),
-    "a worker that keeps exiting": ("head -n 200", "cat", 1),
+    "a worker that keeps exiting": ("head -n 200", "cat", 0),
+    "a worker that keeps failing": ("sh -c 'head -n 200; exit 3'", "cat", 0),
     "a worker that says everything twice": ("sed p", "cat", 0),
 }
 

@@ -19,6 +19,10 @@ seq 1 2000000 > in
 "$PROGRAM" --length 262144 --hop 131072 --window-file window --workers 2 --in in cat > out
 cmp in out
 
+# This filter exits after each of them, while the next is still being written to it.
+"$PROGRAM" --length 262144 --hop 131072 --window-file window --workers 2 --in in head -n 1 > out
+cmp in out
+
 # A reader that's slower than the timeout causes no gaps.
 triangle 1024
 "$PROGRAM" --length 1024 --hop 512 --window-file window --timeout 3s --in in cat \
