@@ -1,14 +1,14 @@
 # Notes
 
 ## Open questions about the spec
-- **Should a run be refused if only its messages go to the recording, as by `2>> rec`?** It isn't, so
-  any messages are added to that file. A refusal would have nowhere to say why.
+None.
 
 ## Rules that must always hold
 1. Chunks start at zero and step by exactly the hop, and no sample of my recording is left out.
 2. The windows over every sample, even the first and the last, add up to the same constant. A window
    and hop for which they don't are refused.
-3. Normalizing loses nothing: a filter that changes nothing gives me back exactly my recording.
+3. Normalizing loses nothing: a filter that changes nothing gives me back exactly my recording, as
+   text or as a WAV.
 4. However often a chunk is sent, it is either added into the output, once and in its own place, or
    reported as one gap with its exact sample range, and never both.
 5. A sample in a gap never looks like a measurement: it is neither zero nor a partial sum. The one
@@ -17,39 +17,43 @@
    length of the recording.
 7. A chunk is lost to a worker's exit only if that process had answered nothing, and no chunk is sent
    again forever.
-8. The output never goes into my recording or window file.
+8. Neither the output nor a run's messages go into my recording or window file.
+9. A channel's samples and gaps depend only on the outcomes of its own chunks, unless the run stops
+   early.
+10. The header that `--out` writes never counts a frame that isn't wholly in the file.
 
 ## Other rules
 - The recording gets a lead-in of `length - hop` silent samples, and starts count from the beginning
   of that. Without it, fewer windows would overlap the early samples than the rest. Silence also
   fills out the last chunks. Neither is in the output, and gaps are named by the recording's own
   sample numbers.
-- The recording and the workers' chunks are lines of decimal integers, so that nothing is rounded on
+- A text recording and the workers' chunks are lines of decimal integers, so that nothing is rounded on
   the way and a gap can be told from silence.
 - A gap covers all of its chunk, even where the weight is 0, since a filter can move sound there.
   The gaps of neighboring chunks may overlap, and are listed separately, in order.
 - A sample that isn't whole is written as an exact fraction, whose denominator is the size of the
   constant. It isn't reduced.
 - If a run stops early, for a bad sample, a failed write, a signal or `--give-up`, all that was sent
-  and not yet written is reported as one last gap. The output has no `nan` lines for it, and just
-  ends, with a whole line.
+  and not yet written is reported as one last gap in each channel, all with the same range. The
+  output has no `nan`s for it, and just ends, with a whole frame.
 - Only a write that a disk or a terminal takes in part can leave more: under 4,096 bytes of the last
   gap's first samples, perhaps ending in `1146` for `114628`. That's left as it is, since other
   programs may be writing to the file too. The gap is what counts.
 - A run gives up, with exit code 2, just when its first `--give-up` chunks are all lost because a
   process ended, timed out or had to be replaced, even if no chunk follows. Each has its gap, and the
-  output ends after the `nan` lines of the samples that no later chunk overlaps. A skip only
-  shows when a later chunk is answered, so without one it counts as a timeout or an ending.
+  output ends after the frames that no later chunk overlaps in any channel. A skip only shows when a
+  later chunk is answered, so without one it counts as a timeout or an ending.
 - A failed write to the `--gaps` file stops the run, and any part of that row is taken back. If the
   last gap can't be listed, a message says so, and the exit code is still that of the first failure.
   A file that can't be created is a bad option. Like the output, the list isn't synced to the disk.
 - A run is refused if its standard output is the same ordinary file as the recording or the window,
   even one that `>` has emptied. That's before any worker starts or the `--gaps` file is touched. If
-  standard error is one of those files too, as after `2>&1`, it exits with 2 and no message.
+  standard error is one of those files, it exits with 2 and no message. A command line that can't be
+  parsed names no files, so its message is always written.
 - `--gaps` is refused if it's the file or pipe of the recording, the window or the output, even by
   `<`, `>` or `|`. It may share a terminal. If it's where standard error goes, its rows appear among
   the messages.
-- A blank line in the recording is refused, and so is one of over 4,096 bytes with its ending.
+- A blank line in a text recording is refused, and so is one of over 4,096 bytes with its ending.
 - A recording in a file is read up to the size that it had at the start. If it's found to have become
   shorter, the run stops early.
 - An answer with the right label and anything else wrong makes that chunk a gap, and the worker
@@ -71,3 +75,24 @@
   the exit code doesn't change. It owes a chunk once the command has begun to send it, which it
   doesn't do to a process that has already ended.
 - Workers share the command's standard error, and whatever they start is killed when they end.
+
+### Reading a WAV
+- A header is broken if it ends before the sound, has no `fmt ` section before the sound or has two,
+  has a rate of 0, or has a frame size that doesn't match its channels and bits. So is an RF64 that
+  doesn't begin with `ds64`. A wrong RIFF size or byte rate does no harm, and is let through.
+- A sample's size is the room that it takes. So 20 valid bits in 24 are read as 24.
+- The sections after the sound are read too, up to the RIFF size, so that a program that writes to
+  the pipe can finish.
+- A WAV whose sound ends before its first whole frame is an empty recording, with the `short` warning.
+- With several channels, an answer's label needs its channel, and with one it can't have one.
+- The `--gaps` file is created once the recording's first bytes, or its header, have been read, since
+  its columns depend on them. So a WAV that's refused leaves it alone.
+
+### Writing a WAV
+- With one or two channels the header is plain. With more it's extensible, and has the recording's
+  speaker positions, if any. No other section is copied. A byte rate that doesn't fit in its field is
+  written as 0xFFFFFFFF.
+- FILE is emptied and written in place, as by `>`, so a link to it sees the new sound.
+- The frames are synced to the disk before the header counts them, after each 16 MB and at the end.
+  So after `kill -9` or a power cut, the header may count fewer frames than the file has.
+- With `--out`, nothing goes to standard output, so `--gaps` may.
