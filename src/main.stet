@@ -85,9 +85,9 @@ fn read_window(options: Options) -> Text {
 }
 
 fn run(options: Options) -> Ending {
+  // There's no message, since it would spoil the file.
+  if input_under("/dev/stderr", options) is not none { return :refused }
   if input_under("/dev/stdout", options) is some(spoiled) {
-    // After `2>&1`, the message would spoil the file too.
-    if input_under("/dev/stderr", options) is not none { return :refused }
     return complain(:refused, "standard output is the same file as {spoiled}")
   }
 

@@ -473,6 +473,7 @@ test "whatever fails, each sample is right or in a reported gap" with scenarios 
         expect found.stderr.contains("can't start smear")
           or found.stderr.contains("standard input")
           or found.stderr.starts_with("overlap-add: \"/dev/stdout\": ")  // It may be the recording.
+          or found.stderr.starts_with("overlap-add: \"/dev/stderr\": ")  // So may this.
       }
       else => expect without_reasons(found) == expected
     }

@@ -1,6 +1,6 @@
 #!/usr/bin/env python3
-# Sends standard output to each of the inputs, by each of its names and each way that a shell can.
-# The command may then change nothing, and has to say why. Any other place for the output is fine.
+# Sends the output or the messages to each input, by each of its names and each way that a shell can.
+# The command may then change nothing, and says why if it can. Any other place for them is fine.
 import itertools
 import os
 import pathlib
@@ -56,8 +56,9 @@ for file, role in ROLES.items():
         files = {**FILES, file: b""} if redirection == ">" else FILES
         check(f"{command} {redirection} {file}", (2, message, files))
 
-        # If the messages go there too, the exit code has to do.
+        # If the messages go there, the exit code has to do.
         check(f"{command} {redirection} {file}.link 2>&1", (2, b"", files))
+        check(f"{command} 2{redirection.lstrip('1')} {file} > other", (2, b"", files))
 
 # Each way works with the output in another file. So does one that's only on an unused input.
 STARTED = {**FILES, "started": b"", "gaps": b"first,last,reason\n"}
@@ -67,6 +68,8 @@ allowed += ["--window-file <(cat win) --in <(cat rec)", "--window-file win < <(c
 allowed += ["--window-file win --in rec < other", "--window-file win --in rec <&-"]
 for options, redirection in itertools.product(allowed, REDIRECTIONS):
     check(f"{COMMAND.format(options)} {redirection} other", (0, b"", FILTERED))
+
+check(f"{COMMAND.format('--window-file win --in rec')} < other 2>> other > /dev/null", (0, b"", STARTED))
 
 # Input and output may share what isn't an ordinary file.
 from_stdin = COMMAND.format("--window-file win")
