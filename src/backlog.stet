@@ -1,6 +1,6 @@
 // One worker's queue of chunks, and the rules for what becomes of each. It outlives the worker's
 // process, so a crash loses at most the chunk that was being worked on.
-import ./protocol { Answer, request_line }
+import ./protocol { Answer, Label, request_line }
 
 // Why a chunk never made it into the output.
 pub type Loss =
@@ -41,17 +41,17 @@ pub type Outcome = answered(List<Int>) | lost(Loss)
 // What became of the chunks that a process owed when it was given up on.
 pub type Debt = nothing_owed | sent_again | oldest_lost
 
-type Request { start: Size, line: Text }
+type Request { label: Label, line: Text }
 
 // A chunk as it was given to a worker's queue.
-pub data Queued { start: Size, values: List<Int> }
+pub data Queued { label: Label, values: List<Int> }
 
 // Each chunk that's pushed gets one outcome, and they come out in the same order.
 pub type Backlog {
   pub readonly pushed: ProofOnly<List<Queued>> = proof_only([]),    // every chunk so far
   pub readonly decided: ProofOnly<List<Outcome>> = proof_only([]),  // the oldest ones' outcomes
   pub readonly accepted: ProofOnly<List<Answer>> = proof_only([]),  // every answer that was owed
-  outcomes: Deque<(Size, Outcome)> = Deque(),
+  outcomes: Deque<(Label, Outcome)> = Deque(),
   unanswered: Deque<Request> = Deque(),
   pub readonly sent_count: Size = 0,  // how many of `unanswered` the current process has been given
   pub readonly has_answered: Bool = false,  // whether it has answered any chunk, even badly
@@ -62,25 +62,25 @@ pub type Backlog {
   claim @sent_count <= @unanswered.size
   claim every i, request in @unanswered {
     chunk = @pushed[@decided.size + i]
-    request.start == chunk.start and request.line == request_line(chunk.start, chunk.values)
+    request.label == chunk.label and request.line == request_line(chunk.label, chunk.values)
   }
-  // The unanswered chunks are in the order of their starts, for a binary search.
+  // The unanswered chunks are in the order of their labels, for a binary search.
   claim every later in @decided.size..@pushed.size {
-    every earlier in @decided.size..later { @pushed[earlier].start < @pushed[later].start }
+    every earlier in @decided.size..later { @pushed[earlier].label.is_before(@pushed[later].label) }
   }
   claim every i, entry in @outcomes {
     index = @decided.size - @outcomes.size + i
-    entry.0 == @pushed[index].start and entry.1 == @decided[index]
+    entry.0 == @pushed[index].label and entry.1 == @decided[index]
   }
   // No chunk is sent again forever, since each time takes one more chunk with an outcome.
   claim @resend_count + (if @has_answered { 1 } else { 0 }) <= @decided.size
   // No chunk gets another's answer.
-  claim every i, outcome in @decided { is_own(outcome, @pushed[i].start, @accepted) }
+  claim every i, outcome in @decided { is_own(outcome, @pushed[i].label, @accepted) }
 
 // Whether an outcome is a loss, or else one of these answers that has the chunk's own label.
-pub spec fn is_own(outcome: Outcome, start: Int, answers: [Answer]) -> Bool {
+pub spec fn is_own(outcome: Outcome, label: Label, answers: [Answer]) -> Bool {
   match outcome {
-    :answered(values) => any answer in answers { answer.start == start and answer.values == values }
+    :answered(values) => any answer in answers { answer.label == label and answer.values == values }
     :lost(_) => true
   }
 }
@@ -93,13 +93,13 @@ pub fn Backlog.new() -> Backlog {
   Backlog {}
 }
 
-pub fn Backlog.push(edit self, start: Size, values: [Int]) {
-  require @unanswered.is_empty() or @unanswered[@unanswered.size - 1].start < start
-  claim @pushed == old @pushed + [Queued { start, values }]
+pub fn Backlog.push(edit self, label: Label, values: [Int]) {
+  require @unanswered.is_empty() or @unanswered[@unanswered.size - 1].label.is_before(label)
+  claim @pushed == old @pushed + [Queued { label, values }]
   claim @decided == old @decided and @popped_count() == old @popped_count()
 
-  @unanswered.push_back(Request { start, line: protocol.request(start, values) })
-  @pushed = proof_only(@pushed + [Queued { start, values }])
+  @unanswered.push_back(Request { label, line: protocol.request(label, values) })
+  @pushed = proof_only(@pushed + [Queued { label, values }])
 }
 
 pub fn Backlog.has_unsent(self) -> Bool { @sent_count < @unanswered.size }
@@ -113,7 +113,7 @@ pub fn Backlog.send_each(edit self, send: fn(Str) -> Bool) {
 // order, so the chunks before this one were skipped.
 pub fn Backlog.accept(edit self, take answer: Answer) -> Bool {
   spec oldest = old @decided.size
-  claim result == any i in oldest..oldest + old @sent_count { @pushed[i].start == old answer.start }
+  claim result == any i in oldest..oldest + old @sent_count { @pushed[i].label == old answer.label }
   claim if result { @has_answered } else { self == old self }
   claim @pushed == old @pushed and @popped_count() == old @popped_count()
   claim if result {
@@ -122,22 +122,22 @@ pub fn Backlog.accept(edit self, take answer: Answer) -> Bool {
       and @decided.size + @sent_count == oldest + old @sent_count
       and last >= oldest
       and @decided[..oldest] == old @decided
-      and @pushed[last].start == old answer.start
+      and @pushed[last].label == old answer.label
       and @decided[last] == outcome_of(old answer)
       and every i in oldest..last {
-        @pushed[i].start != old answer.start and @decided[i] == :lost(:skipped)
+        @pushed[i].label != old answer.label and @decided[i] == :lost(:skipped)
       }
   }
 
   // Nearly every answer is to the oldest chunk, which needs no search.
-  is_oldest = @sent_count > 0 and @unanswered[0].start == answer.start
+  is_oldest = @sent_count > 0 and @unanswered[0].label == answer.label
   skipped = if is_oldest {
     0
   } else {
-    @sent_count.partition_point(i => @unanswered[i].start < answer.start)
+    @sent_count.partition_point(i => @unanswered[i].label.is_before(answer.label))
   }
 
-  if skipped == @sent_count or @unanswered[skipped].start != answer.start { return false }
+  if skipped == @sent_count or @unanswered[skipped].label != answer.label { return false }
 
   @accepted = proof_only(@accepted + [answer])
   @sent_count -= skipped + 1
@@ -180,22 +180,22 @@ pub fn Backlog.abandon_process(edit self, loss: Loss) -> Debt {
 
 fn Backlog.decide_oldest(edit self, take outcome: Outcome) {
   proved require @sent_count < @unanswered.size
-  proved require is_own(outcome, @pushed[@decided.size].start, @accepted)
+  proved require is_own(outcome, @pushed[@decided.size].label, @accepted)
   claim @decided == old @decided + [old outcome] and @popped_count() == old @popped_count()
 
   @decided = proof_only(@decided + [outcome])
   request = @unanswered.pop_front() else panic("a chunk is unanswered")
-  @outcomes.push_back((request.start, outcome))
+  @outcomes.push_back((request.label, outcome))
 }
 
 pub fn Backlog.has_outcome(self) -> Bool { not @outcomes.is_empty() }
 
-// Removes the oldest chunk, if its outcome is known, and returns its start and that outcome.
-pub fn Backlog.pop(edit self) -> (Size, Outcome)? {
+// Removes the oldest chunk, if its outcome is known, and returns its label and that outcome.
+pub fn Backlog.pop(edit self) -> (Label, Outcome)? {
   spec oldest = old @popped_count()
   claim (result is not none) == (oldest < @decided.size)
   claim if result is some(entry) {
-    entry.0 == @pushed[oldest].start and entry.1 == @decided[oldest]
+    entry.0 == @pushed[oldest].label and entry.1 == @decided[oldest]
   }
 
   claim @popped_count() == if result is none { oldest } else { oldest + 1 }

@@ -1,6 +1,8 @@
+fn at(start: Int) -> Label { Label { start } }
+
 fn backlog_of(starts: [Size]) -> Backlog {
   var backlog = Backlog()
-  for start in starts { backlog.push(start, [1]) }
+  for start in starts { backlog.push(at(start), [1]) }
   backlog
 }
 
@@ -19,19 +21,38 @@ fn Backlog.send_up_to(edit self, room: Int) -> List<Text> {
 test "an answer to a later chunk shows that the earlier ones were skipped" {
   var backlog = backlog_of([0, 2, 4])
   expect backlog.send_up_to(3) == ["@0 1\n", "@2 1\n", "@4 1\n"]
-  expect backlog.accept(Answer { start: 2, values: [7] })
-  expect backlog.pop() == (0, :lost(:skipped))
-  expect backlog.pop() == (2, :answered([7]))
+  expect backlog.accept(Answer { label: at(2), values: [7] })
+  expect backlog.pop() == (at(0), :lost(:skipped))
+  expect backlog.pop() == (at(2), :answered([7]))
   expect backlog.pop() is none
 }
 
 test "an answer counts only once, and only for a chunk that was sent" {
   var backlog = backlog_of([0, 2])
   expect backlog.send_up_to(1) == ["@0 1\n"]
-  expect not backlog.accept(Answer { start: 2, values: [7] })
-  expect backlog.accept(Answer { start: 0, values: none })
-  expect not backlog.accept(Answer { start: 0, values: [7] })
-  expect backlog.pop() == (0, :lost(:bad_answer))
+  expect not backlog.accept(Answer { label: at(2), values: [7] })
+  expect backlog.accept(Answer { label: at(0), values: none })
+  expect not backlog.accept(Answer { label: at(0), values: [7] })
+  expect backlog.pop() == (at(0), :lost(:bad_answer))
+  expect backlog.pop() is none
+}
+
+test "chunks with the same start are told apart by their channels" {
+  labels = [
+    Label { start: 0, channel: 2 },
+    Label { start: 0, channel: 10 },
+    Label { start: 2, channel: 1 },
+  ]
+  var backlog = Backlog()
+  for label in labels { backlog.push(label, [1]) }
+  expect backlog.send_up_to(3) == ["@0:2 1\n", "@0:10 1\n", "@2:1 1\n"]
+  for stray in [at(0), Label { start: 0, channel: 1 }, Label { start: 2, channel: 2 }] {
+    expect not backlog.accept(Answer { label: stray, values: [7] })
+  }
+
+  expect backlog.accept(Answer { label: labels[1], values: [7] })
+  expect backlog.pop() == (labels[0], :lost(:skipped))
+  expect backlog.pop() == (labels[1], :answered([7]))
   expect backlog.pop() is none
 }
 
@@ -39,16 +60,16 @@ test "a crash before any answer loses the oldest chunk, and the others are sent 
   var backlog = backlog_of([0, 2, 4])
   expect backlog.send_up_to(2).size == 2
   expect backlog.abandon_process(:exited(3)) == :oldest_lost
-  expect backlog.pop() == (0, :lost(:exited(3)))
+  expect backlog.pop() == (at(0), :lost(:exited(3)))
   expect backlog.send_up_to(9) == ["@2 1\n", "@4 1\n"]
 }
 
 test "after any answer, an ending loses nothing, but the next process has to answer too" {
   ending = each(Loss.exited(0), :exited(3), :killed(9))
-  answer = each(Answer { start: 0, values: [7] }, Answer { start: 0, values: none })
+  answer = each(Answer { label: at(0), values: [7] }, Answer { label: at(0), values: none })
   var backlog = backlog_of([0, 2, 4])
   expect backlog.send_up_to(3).size == 3 and backlog.accept(answer)
-  expect backlog.pop() is some((0, _))
+  expect backlog.pop() is some((label, _)) and label == at(0)
 
   expect backlog.abandon_process(ending) == :sent_again
   expect backlog.send_up_to(9) == ["@2 1\n", "@4 1\n"]
@@ -56,16 +77,16 @@ test "after any answer, an ending loses nothing, but the next process has to ans
 
   expect not backlog.accept(answer)
   expect backlog.abandon_process(ending) == :oldest_lost
-  expect backlog.pop() == (2, :lost(ending))
+  expect backlog.pop() == (at(2), :lost(ending))
 }
 
 test "a process that has to be stopped loses its oldest chunk, whatever it has answered" {
   loss = each(Loss.timed_out, :endless_line, :needs_terminal)
   var backlog = backlog_of([0, 2])
-  expect backlog.send_up_to(2).size == 2 and backlog.accept(Answer { start: 0, values: [7] })
+  expect backlog.send_up_to(2).size == 2 and backlog.accept(Answer { label: at(0), values: [7] })
   expect backlog.abandon_process(loss) == :oldest_lost
-  expect backlog.pop() == (0, :answered([7]))
-  expect backlog.pop() == (2, :lost(loss))
+  expect backlog.pop() == (at(0), :answered([7]))
+  expect backlog.pop() == (at(2), :lost(loss))
 }
 
 // Comparing each label with each chunk would take far longer than a test may.
@@ -75,7 +96,7 @@ test "a stray label costs little, wherever it falls and however long the queue i
   var backlog = backlog_of(List.filled_by(count, i => 2 * (count + i)))
   backlog.send_each(_ => true)
   for i in 0..count {
-    expect not backlog.accept(Answer { start: shift + 2 * i + 1, values: none })
+    expect not backlog.accept(Answer { label: at(shift + 2 * i + 1), values: none })
   }
 }
 
@@ -88,13 +109,13 @@ test "whatever a worker does, each chunk gets one outcome, in order, and never a
   for step in steps {
     match step {
       :push => {
-        backlog.push(pushed, [1])
+        backlog.push(at(pushed), [1])
         pushed += 1
       }
       :send(room) => _ = backlog.send_up_to(room % 4)
       :answer(pick) => {
         start = Int(pick) % (pushed + 1)
-        _ = backlog.accept(Answer { start, values: [start] })
+        _ = backlog.accept(Answer { label: at(start), values: [start] })
       }
       :crash => _ = backlog.abandon_process(:killed(9))
     }
@@ -106,9 +127,9 @@ test "whatever a worker does, each chunk gets one outcome, in order, and never a
   }
 
   for expected in 0..pushed {
-    (start, outcome) = backlog.pop() else panic("a chunk has no outcome")
-    expect start == expected
-    if outcome is :answered(values) { expect values == [start] }
+    (label, outcome) = backlog.pop() else panic("a chunk has no outcome")
+    expect label == at(expected)
+    if outcome is :answered(values) { expect values == [expected] }
   }
 
   expect backlog.pop() is none

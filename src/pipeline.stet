@@ -5,6 +5,7 @@ import ./mixer { Gap, Mixer, Ticket, are_totals }
 import ./output { Output, has_printed }
 import ./plan { Plan }
 import ./pool { Pool }
+import ./protocol { Label }
 import ./rules {
   answers_of, are_cut_from, are_gaps_of, first_in, gaps_stay, is_complete, is_cut_short, is_span_of,
   never_worked,
@@ -153,7 +154,7 @@ fn Pipeline.stream(
     // Workers take turns, so the oldest chunk is in the very queue that this one has to join.
     if @tickets.size == max_in_flight { @settle_oldest(edit pool, edit output) }
     @tickets.push_back(Ticket(chunk.span))
-    pool.send(chunk.span.start, chunk.values)
+    pool.send(Label { start: chunk.span.start }, chunk.values)
   }
 
   pool.close()
@@ -189,7 +190,7 @@ fn Pipeline.settle_oldest(edit self, edit pool: Pool, edit output: Output) {
   claim if fails NeverWorked(_) { @has_given_up(pool, output) }
   claim if never_worked(pool.received, @give_up) { fails and pool.received.size == @give_up }
 
-  outcome = pool.receive(@mixer.next_start)
+  outcome = pool.receive(Label { start: @mixer.next_start })
   ticket = @tickets.pop_front() else panic("a chunk is on its way")
   match take outcome {
     :answered(values) => output.add(@mixer.settle(take ticket, values).totals)

@@ -5,7 +5,7 @@ import streams { LineReader }
 import system
 import tasks
 import ./backlog { Backlog, Loss, Outcome, Queued, is_breakdown, is_own }
-import ./protocol
+import ./protocol { Label }
 import ./rules { shows_life }
 
 // Keeps a worker's pipe topped up. The lines beyond this wait in its backlog.
@@ -97,24 +97,24 @@ pub fn Pool.start(command: Command, worker_count: Size, length: Size, timeout: D
 
 // Queues a chunk for the worker whose turn it is. It never waits, so it's the caller that limits
 // the queues, by calling `receive`.
-pub fn Pool.send(edit self, start: Size, values: [Int]) {
+pub fn Pool.send(edit self, label: Label, values: [Int]) {
   require not @is_closed
-  claim @sent == old @sent + [Queued { start, values }]
+  claim @sent == old @sent + [Queued { label, values }]
 
   slot = @sent_count % @workers.size
   @sent_count += 1
-  @sent = proof_only(@sent + [Queued { start, values }])
-  @workers[slot].backlog.push(start, values)
+  @sent = proof_only(@sent + [Queued { label, values }])
+  @workers[slot].backlog.push(label, values)
 }
 
 // Ends each worker's input after its last chunk, which makes one that buffers its answers flush.
 pub fn Pool.close(edit self) { @is_closed = true }
 
-// Waits for the outcome of the oldest chunk, which has to be the one at `start`. All the workers
-// are served meanwhile.
-pub fn Pool.receive(edit self, start: Size) -> Outcome {
+// Waits for the outcome of the oldest chunk, which has to have this label. All the workers are
+// served meanwhile.
+pub fn Pool.receive(edit self, label: Label) -> Outcome {
   require @received_count < @sent_count
-  proved require @received.size < @sent.size and @sent[@received.size].start == start
+  proved require @received.size < @sent.size and @sent[@received.size].label == label
   spec oldest = old @received.size
   claim @received == if succeeds { old @received + [result] } else { old @received }
 
@@ -123,7 +123,7 @@ pub fn Pool.receive(edit self, start: Size) -> Outcome {
     backlog = @workers[oldest % @workers.size].backlog
     backlog.pushed[oldest / @workers.size] == @sent[oldest]
       and backlog.decided[oldest / @workers.size] == result
-      and is_own(result, start, backlog.accepted)
+      and is_own(result, label, backlog.accepted)
   }
 
   claim if succeeds and result is :answered(values) { values.size == @length }
@@ -141,7 +141,7 @@ pub fn Pool.receive(edit self, start: Size) -> Outcome {
   }
 
   (found, outcome) = @workers[slot].backlog.pop() else panic("the chunk has an outcome")
-  if found != start { panic("outcomes come in the order of their chunks") }
+  if found != label { panic("outcomes come in the order of their chunks") }
   if @breakdown_count == @received_count and outcome is :lost(loss) and is_breakdown(loss) {
     @breakdown_count += 1
   }

@@ -11,10 +11,10 @@ fn next_worker(take steps: List<ScriptStep>, code: Int = 0) {
 // Sends `count` chunks of two samples, and returns what became of them.
 fn outcomes(worker_count: Size, count: Size) -> List<Outcome> {
   var pool = Pool.start(exec.any_program("filter"), worker_count, length: 2, timeout: 1m)
-  for start in 0..count { pool.send(start, [1, 2]) }
+  for start in 0..count { pool.send(Label { start }, [1, 2]) }
   pool.close()
   var found = List<Outcome>()
-  for start in 0..count { found.push(pool.receive(start)) }
+  for start in 0..count { found.push(pool.receive(Label { start })) }
   pool.finish()
   found
 }
@@ -83,10 +83,10 @@ test "those count as breakdowns, for as long as nothing else has come back" {
   next_worker([:read_to_end, :stdout("@2\n")])
   next_worker([:read_to_end], code: 1)
   var pool = Pool.start(exec.any_program("filter"), 1, length: 2, timeout: 1m)
-  for start in 0..4 { pool.send(start, [1, 2]) }
+  for start in 0..4 { pool.send(Label { start }, [1, 2]) }
   pool.close()
   for start, count in [1, 2, 2, 2] {
-    expect pool.receive(start) is :lost(_) and pool.breakdown_count == count
+    expect pool.receive(Label { start }) is :lost(_) and pool.breakdown_count == count
   }
 }
 
@@ -109,14 +109,14 @@ test "chunks that don't fit in a worker's pipe wait for room, and each is sent o
   var pool = Pool.start(exec.any_program("filter"), 1, values.size, timeout: 1m)
   var requests = ""
   for start in 0..6 {
-    pool.send(start, values)
-    requests.add(protocol.request(start, values))
+    pool.send(Label { start }, values)
+    requests.add(protocol.request(Label { start }, values))
   }
 
   pool.close()
   pool.feed(0)
   expect pool.workers[0].backlog.has_unsent()
-  expect pool.receive(0) == :lost(:skipped)
+  expect pool.receive(Label { start: 0 }) == :lost(:skipped)
   expect Exec.stdin_of(0) == requests
 }
 

@@ -59,10 +59,10 @@ pub spec fn never_worked(outcomes: [Outcome], give_up: Int) -> Bool {
 // Whether these are the recording's first chunks, each multiplied by the window.
 pub spec fn are_cut_from(chunks: [Queued], plan: Plan, recording: [Sample]) -> Bool {
   every index, chunk in chunks {
-    chunk.start == index * plan.hop
+    chunk.label.start == index * plan.hop
       and chunk.values.size == plan.length()
       and every i, value in chunk.values {
-        value == plan.weights[i] * padded(plan, recording, chunk.start + i)
+        value == plan.weights[i] * padded(plan, recording, chunk.label.start + i)
       }
   }
 }
