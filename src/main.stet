@@ -98,7 +98,7 @@ fn run(options: Options) -> Ending {
 
   plan = window.plan_for(read_window(options), options.length, options.hop)
   var input = io.reader_or_stdin(options.input?.path())
-  var output = Output(plan.normalizer, options.round)
+  var output = Output(1, plan.normalizer, options.round)
 
   command = exec.any_program(options.program.setting(), options.arguments.texts())
   var pool = Pool.start(command, options.workers, plan.length(), options.timeout)

@@ -4,8 +4,9 @@ import file_changes
 import io
 import system
 import ./backlog { Loss }
+import ./frames { ChannelCount, are_columns, frames_of }
 import ./mixer { Gap }
-import ./samples { lines, splits_between_samples }
+import ./samples { lines, splits_between_frames }
 
 const flush_bytes = 64 << 10
 
@@ -17,21 +18,22 @@ const max_write_bytes = 4096
 pub type OutputLost { pub cause: io.Error }
 
 pub type Output {
+  pub readonly channel_count: ChannelCount,
   pub readonly normalizer: Int,
   pub readonly rounds: Bool,
   gap_file: io.File? = none,
   text: Text = "",
   written_bytes: Size = 0,               // how much of `text` has left
-  pub readonly written_count: Size = 0,  // the samples that have left in full
+  pub readonly written_count: Size = 0,  // the frames that have left in full
   pub readonly has_gaps: Bool = false,
-  pub readonly added: ProofOnly<List<i128?>> = proof_only([]),  // every total so far
-  pub readonly gaps: ProofOnly<List<Gap>> = proof_only([]),     // every gap that's been reported
+  pub readonly added: ProofOnly<List<List<i128?>>> = proof_only([]),  // every frame so far
+  pub readonly gaps: ProofOnly<List<List<Gap>>>,  // each channel's reported gaps
 } where normalizer != 0
   claim @written_count <= @added.size and @written_bytes <= @text.size
   claim @text.bytes[@written_bytes..] == lines(@added[@written_count..], @normalizer, @rounds)
-  claim @has_gaps == (@gaps.size > 0)
+  claim @gaps.size == @channel_count and @has_gaps == any gaps in @gaps { gaps.size > 0 }
 
-// The lines of the samples that have left.
+// The lines of the frames that have left.
 pub spec fn Output.written(self) -> [u8] { lines(@added[..@written_count], @normalizer, @rounds) }
 
 // Whether what's been printed is just what has to be added to `before` to make `after`.
@@ -39,29 +41,35 @@ pub spec fn has_printed(before: [u8], after: [u8]) -> Bool {
   io.printed() is some(printed) and before + printed == after
 }
 
-pub fn Output.new(normalizer: Int, rounds: Bool) -> Output {
+pub fn Output.new(channel_count: ChannelCount, normalizer: Int, rounds: Bool) -> Output {
   require normalizer != 0
   claim result.normalizer == normalizer and result.rounds == rounds
-  claim result.added.size == 0 and result.gaps.size == 0
+  claim result.channel_count == channel_count and result.added.size == 0 and not result.has_gaps
 
-  Output { normalizer, rounds }
+  Output {
+    channel_count,
+    normalizer,
+    rounds,
+    gaps: proof_only(range_list(0, channel_count).map(_ => [])),
+  }
 }
 
 // Starts a new list of gaps in this file, as CSV.
 pub fn Output.list_gaps_in(edit self, path: Path) {
   @gap_file = file_changes.create(path)
-  add_row(edit @gap_file, "first,last,reason\n")
+  add_row(edit @gap_file, "first,last,reason{if @channel_count > 1 { ",channel" } else { "" }}\n")
 }
 
-pub fn Output.add(edit self, totals: [i128?]) {
-  claim @added == old @added + totals
+pub fn Output.add(edit self, columns: [List<i128?>]) {
+  proved require columns.size == @channel_count and are_columns(columns)
+  claim @added == old @added + frames_of(columns)
   claim has_printed(old @written(), @written()) or (fails and io.write_stdout failed _)
 
   // However long the recording is, less than 64 KB of output is held back.
   claim if succeeds { @text.size < 65536 }
 
-  samples.write(edit @text, totals, @normalizer, @rounds)
-  @added = proof_only(@added + totals)
+  samples.write(edit @text, columns, @normalizer, @rounds)
+  @added = proof_only(@added + frames_of(columns))
   if @text.size >= flush_bytes { @flush() }
 }
 
@@ -90,9 +98,9 @@ fn Output.write_some_lines(edit self) {
   }
 
   most = @text.bytes[@written_bytes..].first_items(max_write_bytes)
-  last = most.find_last('\n') else panic("a line is far shorter than a write")
+  last = most.find_last('\n') else panic("even a line of 64 channels is shorter than a write")
   piece = most[..last + 1]
-  proof splits_between_samples(@added[@written_count..], @normalizer, @rounds, piece.size)
+  proof splits_between_frames(@added[@written_count..], @normalizer, @rounds, piece.size)
   io.write_stdout(piece) catch cause { fail OutputLost { cause } }
   @written_count += piece.count(byte => byte == '\n')
   @written_bytes += piece.size
@@ -101,14 +109,22 @@ fn Output.write_some_lines(edit self) {
       + @added[old @written_count..][..@written_count - old @written_count]
 }
 
-pub fn Output.report(edit self, gap: Gap, loss: Loss) {
-  claim @gaps == old @gaps + [gap]
+pub fn Output.report(edit self, channel: Int, gap: Gap, loss: Loss) {
+  require 0 <= channel < @channel_count
+  claim @gaps == (old @gaps).with_item_at(channel, (old @gaps)[channel] + [gap])
 
   @has_gaps = true
-  @gaps = proof_only(@gaps + [gap])
+  @gaps = proof_only(@gaps.with_item_at(channel, @gaps[channel] + [gap]))
   reason = system.unquoted_line(loss.reason())
-  Log.line("overlap-add: gap in samples {gap.first} to {gap.last}: {reason}")
-  as_cleanup(() => add_row(edit @gap_file, "{gap.first},{gap.last},{loss.reason()}\n"))
+  var row = "{gap.first},{gap.last},{loss.reason()}"
+  if frames.number_of(channel, @channel_count) is some(number) {
+    Log.line("overlap-add: gap in channel {number}, samples {gap.first} to {gap.last}: {reason}")
+    row.add(",{number}")
+  } else {
+    Log.line("overlap-add: gap in samples {gap.first} to {gap.last}: {reason}")
+  }
+
+  as_cleanup(() => add_row(edit @gap_file, "{row}\n"))
 }
 
 // A write that fails may leave part of the row, which would run into the next and name the wrong

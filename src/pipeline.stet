@@ -1,6 +1,7 @@
 // Moves a recording through the cutter, the workers and the mixer, to the output.
 import io
 import ./cutter { Cutter, Sample }
+import ./frames { column }
 import ./mixer { Gap, Mixer, Ticket, are_totals }
 import ./output { Output, has_printed }
 import ./plan { Plan }
@@ -41,14 +42,14 @@ spec fn Pipeline.is_sound(self, pool: Pool, output: Output) -> Bool {
     and pool.sent.size == pool.received.size + @tickets.size
     and are_cut_from(pool.sent, @cutter.plan, @cutter.recording)
     and @mixer.answers == answers_of(pool.received)
-    and output.added.is_prefix_of(@mixer.given)
-    and are_gaps_of(output.gaps, @cutter.plan, @mixer.answers, @cutter.sample_count)
+    and column(output.added, 0).is_prefix_of(@mixer.given)
+    and are_gaps_of(output.gaps[0], @cutter.plan, @mixer.answers, @cutter.sample_count)
 }
 
 // Whether the output also has all of the mixer's totals, and there's no cause to give up.
 spec fn Pipeline.is_in_step(self, pool: Pool, output: Output) -> Bool {
   @is_sound(pool, output)
-    and output.added == @mixer.given
+    and column(output.added, 0) == @mixer.given
     and not never_worked(pool.received, @give_up)
 }
 
@@ -70,11 +71,11 @@ pub fn run(
   require max_in_flight >= 1
   proved require pool.length == plan.length() and pool.sent.size == 0
   proved require output.normalizer == plan.normalizer
-  proved require output.added.size == 0 and output.gaps.size == 0
+  proved require output.added.size == 0 and output.gaps[0].size == 0
 
   // The output is the lines of the totals that have left, and each is its own sample's.
   claim io.printed() == output.written() or (fails and io.write_stdout failed _)
-  claim are_totals(plan, answers_of(pool.received), output.added)
+  claim are_totals(plan, answers_of(pool.received), column(output.added, 0))
 
   // None is a partial sum: they all come before the first chunk that has no outcome yet.
   claim output.added.size <= first_in(plan, pool.received.size)
@@ -84,13 +85,20 @@ pub fn run(
     any Pipeline.stream(streamed, _, _, _, _) returned _ {
       recording = streamed.cutter.recording
       output.written_count == recording.size
-        and is_complete(plan, recording, pool.sent, pool.received, output.added, output.gaps)
+        and is_complete(
+          plan,
+          recording,
+          pool.sent,
+          pool.received,
+          column(output.added, 0),
+          output.gaps[0],
+        )
     }
   }
 
   claim every Pipeline.stream(streamed, _, _, _, _) failed _ {
     recording = streamed.cutter.recording
-    is_cut_short(plan, recording, pool.sent, pool.received, output.written_count, output.gaps)
+    is_cut_short(plan, recording, pool.sent, pool.received, output.written_count, output.gaps[0])
   }
 
   // It gives up only on a filter that never worked, and never goes on to another outcome from one.
@@ -129,7 +137,12 @@ fn Pipeline.stream(
   proved require @cutter.chunk_count == 0 and @is_in_step(pool, output)
   claim if succeeds {
     is_complete(
-      @cutter.plan, @cutter.recording, pool.sent, pool.received, output.added, output.gaps,
+      @cutter.plan,
+      @cutter.recording,
+      pool.sent,
+      pool.received,
+      column(output.added, 0),
+      output.gaps[0],
     )
   }
 
@@ -149,7 +162,13 @@ fn Pipeline.stream(
 
     spec count_before = @cutter.sample_count
     chunk = @cutter.cut(@read_hop(edit input)) else break
-    proof gaps_stay(output.gaps, @cutter.plan, @mixer.answers, count_before, @cutter.sample_count)
+    proof gaps_stay(
+      output.gaps[0],
+      @cutter.plan,
+      @mixer.answers,
+      count_before,
+      @cutter.sample_count,
+    )
 
     // Workers take turns, so the oldest chunk is in the very queue that this one has to join.
     if @tickets.size == max_in_flight { @settle_oldest(edit pool, edit output) }
@@ -193,11 +212,11 @@ fn Pipeline.settle_oldest(edit self, edit pool: Pool, edit output: Output) {
   outcome = pool.receive(Label { start: @mixer.next_start })
   ticket = @tickets.pop_front() else panic("a chunk is on its way")
   match take outcome {
-    :answered(values) => output.add(@mixer.settle(take ticket, values).totals)
+    :answered(values) => output.add([@mixer.settle(take ticket, values).totals])
     :lost(loss) => {
       settled = @mixer.settle(take ticket, none)
-      output.report(settled.gap else panic("a lost chunk has a gap"), loss)
-      output.add(settled.totals)
+      output.report(0, settled.gap else panic("a lost chunk has a gap"), loss)
+      output.add([settled.totals])
       if @give_up > 0 and pool.breakdown_count == @give_up {
         output.flush()
         fail NeverWorked {}
@@ -209,16 +228,20 @@ fn Pipeline.settle_oldest(edit self, edit pool: Pool, edit output: Output) {
 // If the run stopped early, all that was sent and didn't reach the output is one last gap.
 fn Pipeline.finish(take self, edit output: Output) {
   spec sample_count = old @cutter.sample_count
-  claim output.gaps
+  claim output.gaps[0]
     == if output.written_count < sample_count {
-      old output.gaps + [Gap { first: output.written_count, last: sample_count - 1 }]
+      old output.gaps[0] + [Gap { first: output.written_count, last: sample_count - 1 }]
     } else {
-      old output.gaps
+      old output.gaps[0]
     }
 
   var mixer = take @mixer
   for ticket in take @tickets.into_list() { _ = mixer.settle(take ticket, none) }
   if output.written_count < @cutter.sample_count {
-    output.report(Gap { first: output.written_count, last: @cutter.sample_count - 1 }, :run_stopped)
+    output.report(
+      0,
+      Gap { first: output.written_count, last: @cutter.sample_count - 1 },
+      :run_stopped,
+    )
   }
 }

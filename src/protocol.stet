@@ -4,9 +4,7 @@
 // The label is the chunk's start, and its channel if there are several, as in `@512:2`. Without it,
 // a skipped chunk would put every later answer in the wrong place. It isn't a plain number, so a
 // worker that filters it by mistake can't turn it into another chunk's.
-
-// Channels count from 1 here, as they do wherever a user sees them.
-pub type ChannelNumber = Int where 1 <= it <= 64
+import ./frames { ChannelNumber }
 
 pub data Label { start: Int, channel: ChannelNumber? = none }
 

@@ -166,7 +166,7 @@ pub proof fn unfiltered_run_prints_the_recording(
   require is_complete(plan, recording, sent, outcomes, totals, gaps)
   require every i, outcome in outcomes { outcome is :answered(values) and values == sent[i].values }
   claim gaps.size == 0
-  claim lines(totals, plan.normalizer, rounds)
+  claim lines(totals.map(total => [total]), plan.normalizer, rounds)
     == recording.flat_map(sample => signed_decimal(sample) + ['\n'])
 
   answers = answers_of(outcomes)

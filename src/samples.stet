@@ -1,5 +1,6 @@
 // Samples as lines of text: reading the recording's, and normalizing and writing the output's.
 import ./cutter { Sample }
+import ./frames { are_columns, frame_at, frames_of }
 
 pub fn parse(line: [u8]) -> Sample? {
   spec number = parsed_int(line.trim())
@@ -71,52 +72,87 @@ pub spec fn shown(total: i128?, normalizer: Int, rounds: Bool) -> [u8] {
   }
 }
 
-// What the output says for these samples, with a line for each.
-pub spec fn lines(totals: [i128?], normalizer: Int, rounds: Bool) -> [u8] {
-  totals.flat_map(total => shown(total, normalizer, rounds) + ['\n'])
-}
+// What the output says for a frame, with one space between its values.
+pub spec fn row(frame: [i128?], normalizer: Int, rounds: Bool) -> [u8] {
+  claim not result.has('\n')
 
-// Adds a line for each total, divided by the normalizer. One in a gap becomes `nan`, which numeric
-// tools read as missing. If `rounds` is true, a fraction becomes the nearest integer.
-pub fn write(edit out: Text, totals: [i128?], normalizer: Int, rounds: Bool) {
-  require normalizer != 0
-  claim out == old out + lines(totals, normalizer, rounds)
-
-  for total in totals { write_line(edit out, total, normalizer, rounds) }
-}
-
-fn write_line(edit out: Text, total: i128?, normalizer: Int, rounds: Bool) {
-  require normalizer != 0
-  claim out == old out + shown(total, normalizer, rounds) + ['\n']
-
-  match total.map(sum => normalize(sum, normalizer)) {
-    none => out.add("nan\n")
-    some(:whole(value)) => out.add("{value}\n")
-    some(:fraction(numerator, denominator)) if rounds =>
-      out.add("{round(numerator, denominator)}\n")
-    some(:fraction(numerator, denominator)) => out.add("{numerator}/{denominator}\n")
+  if frame.size == 0 { return [] }
+  last = shown(frame[frame.size - 1], normalizer, rounds)
+  if frame.size == 1 {
+    last
+  } else {
+    row(frame[..frame.size - 1], normalizer, rounds) + [' '] + last
   }
 }
 
-// Lines that are cut after a line ending are cut between two samples, and the endings say which.
-pub proof fn splits_between_samples(totals: [i128?], normalizer: Int, rounds: Bool, at: Int) {
-  spec text = lines(totals, normalizer, rounds)
+// What the output says for these frames, with a line for each.
+pub spec fn lines(frames: [List<i128?>], normalizer: Int, rounds: Bool) -> [u8] {
+  frames.flat_map(frame => row(frame, normalizer, rounds) + ['\n'])
+}
+
+// Adds a line for each frame, with its totals divided by the normalizer. One in a gap becomes
+// `nan`, which numeric tools read as missing. If `rounds` is true, a fraction becomes the nearest
+// integer.
+pub fn write(edit out: Text, columns: [List<i128?>], normalizer: Int, rounds: Bool) {
+  require normalizer != 0
+  proved require are_columns(columns)
+  claim out == old out + lines(frames_of(columns), normalizer, rounds)
+
+  for index in 0..columns[0].size { write_line(edit out, columns, index, normalizer, rounds) }
+}
+
+inline fn write_line(
+  edit out: Text,
+  columns: [List<i128?>],
+  index: Int,
+  normalizer: Int,
+  rounds: Bool,
+) {
+  require normalizer != 0
+  proved require are_columns(columns) and 0 <= index < columns[0].size
+  claim out == old out + row(frame_at(columns, index), normalizer, rounds) + ['\n']
+
+  for channel, totals in columns {
+    invariant out == old out + row(frame_at(columns, index)[..channel], normalizer, rounds)
+
+    if channel > 0 { out.push(' ') }
+    write_value(edit out, totals[index], normalizer, rounds)
+  }
+
+  out.push('\n')
+}
+
+fn write_value(edit out: Text, total: i128?, normalizer: Int, rounds: Bool) {
+  require normalizer != 0
+  claim out == old out + shown(total, normalizer, rounds)
+
+  match total.map(sum => normalize(sum, normalizer)) {
+    none => out.add("nan")
+    some(:whole(value)) => out.add("{value}")
+    some(:fraction(numerator, denominator)) if rounds => out.add("{round(numerator, denominator)}")
+    some(:fraction(numerator, denominator)) => out.add("{numerator}/{denominator}")
+  }
+}
+
+// Lines that are cut after a line ending are cut between two frames, and the endings say which.
+pub proof fn splits_between_frames(frames: [List<i128?>], normalizer: Int, rounds: Bool, at: Int) {
+  spec text = lines(frames, normalizer, rounds)
 
   require 0 < at <= text.size and text[at - 1] == '\n'
 
   spec count = text[..at].count(byte => byte == '\n')
-  claim 0 < count <= totals.size
-  claim text[..at] == lines(totals[..count], normalizer, rounds)
-  claim text[at..] == lines(totals[count..], normalizer, rounds)
+  claim 0 < count <= frames.size
+  claim text[..at] == lines(frames[..count], normalizer, rounds)
+  claim text[at..] == lines(frames[count..], normalizer, rounds)
 
-  decreases totals.size
+  decreases frames.size
 
-  first = shown(totals[0], normalizer, rounds) + ['\n']
-  rest = lines(totals[1..], normalizer, rounds)
+  first = row(frames[0], normalizer, rounds) + ['\n']
+  rest = lines(frames[1..], normalizer, rounds)
   prove text == first + rest
   prove first.count(byte => byte == '\n') == 1
   prove text[..at] == first + rest[..at - first.size]
   if at > first.size {
-    splits_between_samples(totals[1..], normalizer, rounds, at - first.size)
+    splits_between_frames(frames[1..], normalizer, rounds, at - first.size)
   }
 }

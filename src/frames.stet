@@ -1,0 +1,32 @@
+// A *frame* is one sample of each channel. The code passes frames around as *columns*, with a list
+// of samples for each channel, and the claims speak of the frames themselves.
+//
+// A channel is known by its index, from 0, except where a user sees it.
+
+pub type ChannelCount = Int where 1 <= it <= 64
+pub type ChannelNumber = Int where 1 <= it <= 64
+
+// What labels and gaps call a channel. They don't name the only one.
+pub fn number_of(channel: Int, channel_count: ChannelCount) -> ChannelNumber? {
+  require 0 <= channel < channel_count
+  claim if channel_count == 1 { result is none } else { result == channel + 1 }
+
+  if channel_count == 1 { none } else { channel + 1 }
+}
+
+pub spec fn are_columns(columns: [List<i128?>]) -> Bool {
+  columns.size > 0 and every totals in columns { totals.size == columns[0].size }
+}
+
+pub spec fn frame_at(columns: [List<i128?>], index: Int) -> [i128?] {
+  columns.map(totals => totals.get(index) else none)
+}
+
+pub spec fn frames_of(columns: [List<i128?>]) -> [List<i128?>] {
+  range_list(0, columns.first()?.size else 0).map(index => frame_at(columns, index))
+}
+
+// One channel's totals.
+pub spec fn column(frames: [List<i128?>], channel: Int) -> [i128?] {
+  frames.map(frame => frame.get(channel) else none)
+}
