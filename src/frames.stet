@@ -30,3 +30,16 @@ pub spec fn frames_of(columns: [List<i128?>]) -> [List<i128?>] {
 pub spec fn column(frames: [List<i128?>], channel: Int) -> [i128?] {
   frames.map(frame => frame.get(channel) else none)
 }
+
+// One channel's share of a run's chunks, or of their outcomes, which go to the channels in turn.
+pub spec fn in_channel<T: Exact>(items: [T], channel_count: ChannelCount, channel: Int) -> [T] {
+  claim if 0 <= channel < channel_count {
+    result.size
+      == items.size / channel_count + if channel < items.size % channel_count { 1 } else { 0 }
+  }
+
+  if items.size == 0 { return [] }
+  last = items.size - 1
+  earlier = in_channel(items[..last], channel_count, channel)
+  if last % channel_count == channel { earlier + [items[last]] } else { earlier }
+}

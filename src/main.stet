@@ -6,8 +6,9 @@ import sockets
 import system
 import tasks
 import ./output { Output, OutputLost }
-import ./pipeline { NeverWorked, NotASample }
+import ./pipeline { NeverWorked }
 import ./pool { CannotStart, Interrupted, Pool }
+import ./recording { NotASample, Recording }
 import ./window { BadWindow }
 
 type Count = Int where 1 <= it <= 1 << 31, "has to be from 1 to 2147483648"
@@ -97,8 +98,8 @@ fn run(options: Options) -> Ending {
   }
 
   plan = window.plan_for(read_window(options), options.length, options.hop)
-  var input = io.reader_or_stdin(options.input?.path())
-  var output = Output(1, plan.normalizer, options.round)
+  var input = Recording.open(io.reader_or_stdin(options.input?.path()))
+  var output = Output(input.channel_count, plan.normalizer, options.round)
 
   command = exec.any_program(options.program.setting(), options.arguments.texts())
   var pool = Pool.start(command, options.workers, plan.length(), options.timeout)

@@ -204,7 +204,7 @@ test "if some output has been written, the last gap begins just where it ends" w
 
 type Few = Int where 1 <= it <= 4
 type Shape = List<i8> where it.size <= 5
-type Recording = List<i32> where it.size <= 40
+type Drawn = List<i32> where it.size <= 40
 
 // Any shape has even overlaps once it's been spread over a hop.
 fn even_window(shape: [i8], hop: Int) -> List<Int> {
@@ -239,7 +239,7 @@ test "with any window, pool and failures, the result is the model's" (
   hop: Few,
   workers: Few,
   queue: Few,
-  drawn: Recording,
+  drawn: Drawn,
 ) with scenarios {
   set_time_limit(120s)
   recording = drawn.map(sample => Int(sample))
@@ -257,7 +257,7 @@ test "with any window, pool and failures, the result is the model's" (
 test "with any pool, workers that keep ending after they've answered cost nothing" (
   workers: Few,
   queue: Few,
-  drawn: Recording,
+  drawn: Drawn,
 ) with scenarios {
   set_time_limit(120s)
   recording = drawn.map(sample => Int(sample))

@@ -1,68 +1,80 @@
-// Moves a recording through the cutter, the workers and the mixer, to the output.
+// Moves each channel of a recording through its cutter, the workers and its mixer, to the output.
 import io
-import ./cutter { Cutter, Sample }
-import ./frames { column }
-import ./mixer { Gap, Mixer, Ticket, are_totals }
-import ./output { Output, has_printed }
+import ./channel { Channel }
+import ./cutter { Chunk }
+import ./frames { ChannelCount, column, in_channel, number_of }
+import ./mixer { Gap, are_totals }
+import ./output { Output, OutputLost, has_printed }
 import ./plan { Plan }
 import ./pool { Pool }
 import ./protocol { Label }
-import ./rules {
-  answers_of, are_cut_from, are_gaps_of, first_in, gaps_stay, is_complete, is_cut_short, is_span_of,
-  never_worked,
-}
-import ./samples
+import ./recording { Recording }
+import ./rules { answers_of, are_in_order, first_in, is_complete, is_cut_short, never_worked }
 
-// Far more than a sample needs, so that a binary file is refused before it fills the memory.
-const max_line_bytes = 4096
-
-pub type NotASample { pub line_number: Int }
 pub type NeverWorked {}
 
 type Pipeline {
-  cutter: Cutter,
-  mixer: Mixer,
+  plan: Plan,
   give_up: Int,
-  tickets: Deque<Ticket>,  // for the chunks that are on their way, oldest first
+  channel_count: ChannelCount,
+  channels: List<Channel>,
+  // each channel's latest, which wait until the last channel has its own
+  totals: List<List<i128?>>,
 }
-  claim @cutter.plan == @mixer.plan
-  claim @mixer.answers.size + @tickets.size <= @cutter.chunk_count
-  claim @cutter.chunk_count <= @cutter.plan.chunk_count(@cutter.sample_count)
-  claim every i, ticket in @tickets {
-    is_span_of(ticket.span, @cutter.plan, @mixer.answers.size + i, @cutter.sample_count)
+  claim @channels.size == @channel_count and @totals.size == @channel_count
+  // The channels are cut in step.
+  claim every channel in @channels {
+    channel.cutter.plan == @plan
+      and channel.cutter.chunk_count == @channels[0].cutter.chunk_count
+      and channel.cutter.sample_count == @channels[0].cutter.sample_count
   }
-  // The mixer has given out one total for each recorded sample that no later chunk overlaps.
-  claim @mixer.given.size
-    == min(max(@mixer.next_start - @cutter.plan.lead_in(), 0), @cutter.sample_count)
 
-// Whether the pool and the output have been given only what the cutter and the mixer have made.
-// This holds wherever the run stops.
+// How many frames have been put in chunks.
+fn Pipeline.frame_count(self) -> Size { @channels[0].cutter.sample_count }
+
+// Whether the pool and the output have been given only what the channels have made. This holds
+// wherever the run stops.
 spec fn Pipeline.is_sound(self, pool: Pool, output: Output) -> Bool {
-  pool.length == @cutter.plan.length()
-    and pool.sent.size == pool.received.size + @tickets.size
-    and are_cut_from(pool.sent, @cutter.plan, @cutter.recording)
-    and @mixer.answers == answers_of(pool.received)
-    and column(output.added, 0).is_prefix_of(@mixer.given)
-    and are_gaps_of(output.gaps[0], @cutter.plan, @mixer.answers, @cutter.sample_count)
+  pool.length == @plan.length()
+    and output.channel_count == @channel_count
+    and are_in_order(pool.sent, @plan, @channel_count)
+    and every index, channel in @channels {
+      channel.accounts_for(
+        in_channel(pool.sent, @channel_count, index),
+        in_channel(pool.received, @channel_count, index),
+        column(output.added, index),
+        output.gaps[index],
+      )
+    }
 }
 
-// Whether the output also has all of the mixer's totals, and there's no cause to give up.
+// Whether the output has all of the mixers' totals, but for those that wait for a later channel's.
+spec fn Pipeline.has_passed_on(self, pool: Pool, output: Output) -> Bool {
+  every index, channel in @channels {
+    added = column(output.added, index)
+    is_ahead = index < pool.received.size % @channel_count
+    channel.mixer.given == if is_ahead { added + @totals[index] } else { added }
+  }
+}
+
+// Whether all of that holds, and there's no cause to give up.
 spec fn Pipeline.is_in_step(self, pool: Pool, output: Output) -> Bool {
   @is_sound(pool, output)
-    and column(output.added, 0) == @mixer.given
+    and @has_passed_on(pool, output)
     and not never_worked(pool.received, @give_up)
 }
 
-// Whether there's cause to give up, and all of the mixer's totals have been written.
+// Whether there's cause to give up, and every frame that no later chunk overlaps has been written.
 spec fn Pipeline.has_given_up(self, pool: Pool, output: Output) -> Bool {
-  never_worked(pool.received, @give_up) and output.written_count == @mixer.given.size
+  never_worked(pool.received, @give_up)
+    and output.written_count == min(first_in(@plan, @give_up / @channel_count), @frame_count())
 }
 
 // Filters the whole recording, with at most `max_in_flight` chunks on their way at a time. It
 // stops if the workers break down on each of the first `give_up` chunks, unless that's 0.
 pub fn run(
   plan: Plan,
-  edit input: io.Reader,
+  edit input: Recording,
   edit pool: Pool,
   edit output: Output,
   max_in_flight: Int,
@@ -71,50 +83,73 @@ pub fn run(
   require max_in_flight >= 1
   proved require pool.length == plan.length() and pool.sent.size == 0
   proved require output.normalizer == plan.normalizer
-  proved require output.added.size == 0 and output.gaps[0].size == 0
+    and output.channel_count == input.channel_count
+  proved require output.added.size == 0 and not output.has_gaps
+  spec count = old input.channel_count
 
-  // The output is the lines of the totals that have left, and each is its own sample's.
+  // Chunks go in order of start and then channel, and have the labels that say so.
+  claim are_in_order(pool.sent, plan, count)
+
+  // The output is the lines of the frames that have left. Each total is its own sample's, and comes
+  // from its own channel's answers alone.
   claim io.printed() == output.written() or (fails and io.write_stdout failed _)
-  claim are_totals(plan, answers_of(pool.received), column(output.added, 0))
+  claim every index in 0..count {
+    are_totals(
+      plan,
+      answers_of(in_channel(pool.received, count, index)),
+      column(output.added, index),
+    )
+  }
 
   // None is a partial sum: they all come before the first chunk that has no outcome yet.
-  claim output.added.size <= first_in(plan, pool.received.size)
+  claim output.added.size <= first_in(plan, pool.received.size / count)
 
-  // They cover the whole recording, or else one last gap covers the rest of what was cut.
+  // In each channel they cover the whole recording, or else one last gap covers the rest of what
+  // was cut.
   claim if succeeds {
     any Pipeline.stream(streamed, _, _, _, _) returned _ {
-      recording = streamed.cutter.recording
-      output.written_count == recording.size
-        and is_complete(
-          plan,
-          recording,
-          pool.sent,
-          pool.received,
-          column(output.added, 0),
-          output.gaps[0],
-        )
+      streamed.channels.size == count and every index, channel in streamed.channels {
+        output.written_count == channel.cutter.recording.size
+          and is_complete(
+            plan,
+            channel.cutter.recording,
+            in_channel(pool.sent, count, index),
+            in_channel(pool.received, count, index),
+            column(output.added, index),
+            output.gaps[index],
+          )
+      }
     }
   }
 
   claim every Pipeline.stream(streamed, _, _, _, _) failed _ {
-    recording = streamed.cutter.recording
-    is_cut_short(plan, recording, pool.sent, pool.received, output.written_count, output.gaps[0])
+    streamed.channels.size == count and every index, channel in streamed.channels {
+      channel.cutter.recording.size == streamed.frame_count()
+        and is_cut_short(
+          plan,
+          channel.cutter.recording,
+          in_channel(pool.sent, count, index),
+          in_channel(pool.received, count, index),
+          output.written_count,
+          output.gaps[index],
+        )
+    }
   }
 
   // It gives up only on a filter that never worked, and never goes on to another outcome from one.
   claim if fails NeverWorked(_) { never_worked(pool.received, give_up) }
   claim if never_worked(pool.received, give_up) { fails and pool.received.size == give_up }
 
-  // The output then has every sample that no later chunk overlaps.
+  // The output then has every frame that no later chunk overlaps, in any channel.
   claim every Pipeline.stream(streamed, _, _, _, _) failed _ {
     if fails NeverWorked(_) {
-      output.written_count == min(first_in(plan, give_up), streamed.cutter.recording.size)
+      output.written_count == min(first_in(plan, give_up / count), streamed.frame_count())
     }
   }
 
-  var pipeline = Pipeline { cutter: Cutter(plan), mixer: Mixer(plan), give_up, tickets: Deque() }
+  var pipeline = Pipeline(plan, input.channel_count, give_up)
   pipeline.stream(edit input, edit pool, edit output, max_in_flight) catch failure {
-    // The first failure sets the exit code, and the last gap gets logged either way.
+    // The first failure sets the exit code, and the last gaps get logged either way.
     pipeline.finish(edit output) catch lost {
       Log.line("overlap-add: the list of gaps is incomplete: {lost.cause}")
     }
@@ -126,29 +161,43 @@ pub fn run(
   pool.finish()
 }
 
+fn Pipeline.new(plan: Plan, channel_count: ChannelCount, give_up: Int) -> Pipeline {
+  var channels = List<Channel>()
+  for _ in 0..channel_count { channels.push(Channel(plan)) }
+  Pipeline {
+    plan,
+    give_up,
+    channel_count,
+    channels,
+    totals: List.filled(channel_count, List<i128?>()),
+  }
+}
+
 fn Pipeline.stream(
   edit self,
-  edit input: io.Reader,
+  edit input: Recording,
   edit pool: Pool,
   edit output: Output,
   max_in_flight: Int,
 ) {
-  proved require max_in_flight >= 1
-  proved require @cutter.chunk_count == 0 and @is_in_step(pool, output)
+  proved require max_in_flight >= 1 and input.channel_count == @channel_count
+  proved require @channels[0].cutter.chunk_count == 0 and @is_in_step(pool, output)
   claim if succeeds {
-    is_complete(
-      @cutter.plan,
-      @cutter.recording,
-      pool.sent,
-      pool.received,
-      column(output.added, 0),
-      output.gaps[0],
-    )
+    every index, channel in @channels {
+      is_complete(
+        @plan,
+        channel.cutter.recording,
+        in_channel(pool.sent, @channel_count, index),
+        in_channel(pool.received, @channel_count, index),
+        column(output.added, index),
+        output.gaps[index],
+      )
+    }
   }
 
   claim if succeeds { output.written_count == output.added.size }
   claim io.printed() == output.written() or (fails and io.write_stdout failed _)
-  claim @is_sound(pool, output) and @cutter.plan == old @cutter.plan
+  claim @is_sound(pool, output)
   claim if fails NeverWorked(_) { @has_given_up(pool, output) }
   claim if never_worked(pool.received, @give_up) { fails and pool.received.size == @give_up }
 
@@ -158,26 +207,23 @@ fn Pipeline.stream(
   loop {
     // Between chunks, the parts agree on what's been done, and it's what has been printed.
     invariant @is_in_step(pool, output) and io.printed() == output.written()
-    invariant pool.sent.size == @cutter.chunk_count and @tickets.size <= max_in_flight
 
-    spec count_before = @cutter.sample_count
-    chunk = @cutter.cut(@read_hop(edit input)) else break
-    proof gaps_stay(
-      output.gaps[0],
-      @cutter.plan,
-      @mixer.answers,
-      count_before,
-      @cutter.sample_count,
-    )
+    input.read(@plan.hop)
+    chunks = @cut(input)
+    if chunks.is_empty() { break }
 
-    // Workers take turns, so the oldest chunk is in the very queue that this one has to join.
-    if @tickets.size == max_in_flight { @settle_oldest(edit pool, edit output) }
-    @tickets.push_back(Ticket(chunk.span))
-    pool.send(Label { start: chunk.span.start }, chunk.values)
+    for index, chunk in chunks {
+      // Workers take turns, so the oldest chunk is in the very queue that this one has to join.
+      if pool.sent_count - pool.received_count == max_in_flight {
+        @settle_oldest(edit pool, edit output)
+      }
+
+      pool.send(@label(chunk.span.start, index), chunk.values)
+    }
   }
 
   pool.close()
-  while not @tickets.is_empty() {
+  while pool.received_count < pool.sent_count {
     // The same goes on while the queues drain.
     invariant @is_in_step(pool, output) and io.printed() == output.written()
 
@@ -187,21 +233,25 @@ fn Pipeline.stream(
   output.flush()
 }
 
-fn Pipeline.read_hop(self, edit input: io.Reader) -> List<Sample> {
-  var fresh = List<Sample>()
-  if @cutter.has_seen_end() { return fresh }
-  while fresh.size < @cutter.plan.hop and input.read_line(max_line_bytes) is some(line) {
-    line_number = @cutter.sample_count + fresh.size + 1
-    fresh.push(samples.parse(line) else fail NotASample { line_number })
+fn Pipeline.label(self, start: Size, channel: Int) -> Label {
+  Label { start, channel: number_of(channel, @channel_count) }
+}
+
+// Returns each channel's next chunk, or nothing after the last. They're all cut before any is sent,
+// so wherever the run stops, the channels have got equally far.
+fn Pipeline.cut(edit self, input: Recording) -> List<Chunk> {
+  var chunks = List<Chunk>()
+  for index, fresh in input.fresh {
+    if @channels[index].cut(fresh) is some(chunk) { chunks.push(chunk) }
   }
 
-  fresh
+  chunks
 }
 
 fn Pipeline.settle_oldest(edit self, edit pool: Pool, edit output: Output) {
-  proved require @is_in_step(pool, output) and @tickets.size > 0
+  proved require @is_in_step(pool, output) and pool.received.size < pool.sent.size
   claim if succeeds {
-    @is_in_step(pool, output) and @tickets.size == old @tickets.size - 1
+    @is_in_step(pool, output) and pool.received.size == old pool.received.size + 1
   }
 
   claim has_printed(old output.written(), output.written()) or (fails and io.write_stdout failed _)
@@ -209,39 +259,47 @@ fn Pipeline.settle_oldest(edit self, edit pool: Pool, edit output: Output) {
   claim if fails NeverWorked(_) { @has_given_up(pool, output) }
   claim if never_worked(pool.received, @give_up) { fails and pool.received.size == @give_up }
 
-  outcome = pool.receive(Label { start: @mixer.next_start })
-  ticket = @tickets.pop_front() else panic("a chunk is on its way")
+  index = pool.received_count % @channel_count
+  outcome = pool.receive(@label(@channels[index].mixer.next_start, index))
   match take outcome {
-    :answered(values) => output.add([@mixer.settle(take ticket, values).totals])
+    :answered(values) => @totals[index] = @channels[index].settle(values).totals
     :lost(loss) => {
-      settled = @mixer.settle(take ticket, none)
-      output.report(0, settled.gap else panic("a lost chunk has a gap"), loss)
-      output.add([settled.totals])
-      if @give_up > 0 and pool.breakdown_count == @give_up {
-        output.flush()
-        fail NeverWorked {}
-      }
+      settled = @channels[index].settle(none)
+      output.report(index, settled.gap else panic("a lost chunk has a gap"), loss)
+      @totals[index] = settled.totals
     }
+  }
+
+  if index == @channel_count - 1 { output.add(@totals) }
+  if @give_up > 0 and pool.breakdown_count == @give_up {
+    output.flush()
+    fail NeverWorked {}
   }
 }
 
-// If the run stopped early, all that was sent and didn't reach the output is one last gap.
+// If the run stopped early, all that was cut and didn't reach the output is one last gap in each
+// channel. They're all reported, even if the list can't take one.
 fn Pipeline.finish(take self, edit output: Output) {
-  spec sample_count = old @cutter.sample_count
-  claim output.gaps[0]
-    == if output.written_count < sample_count {
-      old output.gaps[0] + [Gap { first: output.written_count, last: sample_count - 1 }]
-    } else {
-      old output.gaps[0]
-    }
-
-  var mixer = take @mixer
-  for ticket in take @tickets.into_list() { _ = mixer.settle(take ticket, none) }
-  if output.written_count < @cutter.sample_count {
-    output.report(
-      0,
-      Gap { first: output.written_count, last: @cutter.sample_count - 1 },
-      :run_stopped,
-    )
+  proved require output.channel_count == @channel_count
+  spec sample_count = old @frame_count()
+  claim every index, gaps in old output.gaps {
+    output.gaps[index]
+      == if output.written_count < sample_count {
+        gaps + [Gap { first: output.written_count, last: sample_count - 1 }]
+      } else {
+        gaps
+      }
   }
+
+  frame_count = @frame_count()
+  for channel in take @channels { channel.abandon() }
+  if output.written_count >= frame_count { return }
+
+  rest = Gap { first: output.written_count, last: frame_count - 1 }
+  var failure: OutputLost? = none
+  for index in 0..output.channel_count {
+    output.report(index, rest, :run_stopped) catch lost { failure = lost }
+  }
+
+  if failure is some(lost) { fail lost }
 }

@@ -31,8 +31,8 @@ pub type Pool {
   children: Children<Int>,
   workers: List<Worker>,
   pub readonly is_closed: Bool = false,
-  sent_count: Size = 0,
-  received_count: Size = 0,
+  pub readonly sent_count: Size = 0,
+  pub readonly received_count: Size = 0,
   // How many chunks were lost to breakdowns before any had another outcome.
   pub readonly breakdown_count: Size = 0,
   pub readonly sent: ProofOnly<List<Queued>> = proof_only([]),       // every chunk so far

@@ -1,6 +1,7 @@
-// What a whole run has to do with a recording, in terms for claims. None of this is built.
+// What a whole run has to do with each channel, in terms for claims. None of this is built.
 import ./backlog { Outcome, Queued }
 import ./cutter { Sample, Span, padded }
+import ./frames { ChannelCount }
 import ./mixer { Gap, are_totals, is_lost, unfiltered_recording_comes_back }
 import ./plan { Plan }
 import ./samples { lines, shown }
@@ -54,6 +55,17 @@ pub spec fn shows_life(outcome: Outcome) -> Bool {
 // Whether the first `give_up` chunks have outcomes, and none of them shows a working filter.
 pub spec fn never_worked(outcomes: [Outcome], give_up: Int) -> Bool {
   0 < give_up <= outcomes.size and every i in 0..give_up { not shows_life(outcomes[i]) }
+}
+
+// Whether a run's chunks go in order of start and then channel, which a label has if there are
+// several.
+pub spec fn are_in_order(chunks: [Queued], plan: Plan, channel_count: ChannelCount) -> Bool {
+  every index, chunk in chunks {
+    chunk.label.start == index / channel_count * plan.hop and match chunk.label.channel {
+      some(number) => channel_count > 1 and number == index % channel_count + 1
+      none => channel_count == 1
+    }
+  }
 }
 
 // Whether these are the recording's first chunks, each multiplied by the window.
