@@ -13,8 +13,8 @@ pub fn smear(values: [Int]) -> List<Int> {
   List.filled_by(values.size, i => values[values.size - 1 - i] * 3 + i)
 }
 
-fn answer(start: Int, values: [Int]) {
-  io.write_stdout("@{start} {values.map(value => "{value}").join(" ")}\n")
+fn answer(label: [u8], values: [Int]) {
+  io.write_stdout("{label.utf8_lossy()} {values.map(value => "{value}").join(" ")}\n")
 }
 
 // Runs the filter with this name:
@@ -26,20 +26,24 @@ fn answer(start: Int, values: [Int]) {
 // - `frail` is like `smear`, but exits with 3 on its third chunk.
 // - `acts-` and some letters is like `smear`, but does what the letters say with the first chunks,
 //   at a hop of 2: `a` answers, `d` declines, `g` garbles, `s` skips, `x` exits, `h` hangs and `l`
-//   never ends its line.
+//   never ends its line. Each channel has its own letters, with `_` between them.
 // - `impatient` changes nothing, and exits with 1 once it has had no input for 10 s.
 pub fn run_filter(name: Str) -> u8 {
   if name == "stuck" { _ = tasks.sleep(forever) }
   serve(name) catch _ { 1 }
 }
 
+fn integer(word: [u8]) -> Int { word.to_int() else panic("a request has integers") }
+
 fn serve(name: Str) -> u8 {
   var input = io.stdin(), count = 0
   patience = if name == "impatient" { 10s } else { forever }
   while tasks.limit_waits(patience, () => input.read_line()) is some(line) {
-    numbers = line[1..].words().map(word => word.to_int() else panic("a request has integers"))
-    start = numbers[0]
-    values = numbers[1..]
+    (label, some(rest)) = line.cut(' ') else panic("a request has a label")
+    (start_digits, channel_digits) = label[1..].cut(':')
+    start = integer(start_digits)
+    channel = if channel_digits is some(digits) { integer(digits) } else { 1 }
+    values = rest.words().map(word => integer(word))
 
     // Workers then finish out of order.
     _ = tasks.sleep(Duration.from_ms(start * 7 % 5))
@@ -49,18 +53,18 @@ fn serve(name: Str) -> u8 {
       if start == crashes_at { return 3 }
       if start == hangs_at { _ = tasks.sleep(forever) }
       if start == garbles_at {
-        answer(start, values[1..])
+        answer(label, values[1..])
         continue
       }
     }
 
-    match name.strip_prefix("acts-")?.get(start / 2) else 'a' {
+    match name.strip_prefix("acts-")?.split('_').get(channel - 1)?.get(start / 2) else 'a' {
       'd' => {
-        answer(start, [])
+        answer(label, [])
         continue
       }
       'g' => {
-        answer(start, values[1..])
+        answer(label, values[1..])
         continue
       }
       's' => continue
@@ -74,9 +78,9 @@ fn serve(name: Str) -> u8 {
     if name == "frail" and count == 3 { return 3 }
     if name == "steady" { _ = tasks.sleep(100ms) }
     if name is "same" | "steady" | "impatient" | "once" {
-      answer(start, values)
+      answer(label, values)
     } else {
-      answer(start, smear(values))
+      answer(label, smear(values))
     }
 
     if name == "once" { break }

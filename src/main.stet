@@ -9,6 +9,7 @@ import ./output { Output, OutputLost }
 import ./pipeline { NeverWorked }
 import ./pool { CannotStart, Interrupted, Pool }
 import ./recording { NotASample, Recording }
+import ./wav_header { BadWav }
 import ./window { BadWindow }
 
 type Count = Int where 1 <= it <= 1 << 31, "has to be from 1 to 2147483648"
@@ -26,7 +27,7 @@ data Options {
   timeout: Timeout = 60s,  // how long to wait for a worker's next answer
   give_up: GiveUp = 10,    // stop if a worker ends or hangs on all of the first N chunks (0: never)
   round: Bool,             // write the nearest integer in place of an exact fraction
-  input: cli.File?,        // the recording, with an integer on each line (default: standard input)
+  input: cli.File?,        // a WAV, or text with an integer on each line (default: standard input)
   gaps: cli.File?,         // where to list the gaps, as CSV
   program: cli.Setting,    // the filter, which answers each line "@START A B ..." with one like it
   arguments: cli.Rest,
@@ -98,11 +99,13 @@ fn run(options: Options) -> Ending {
   }
 
   plan = window.plan_for(read_window(options), options.length, options.hop)
-  var input = Recording.open(io.reader_or_stdin(options.input?.path()))
-  var output = Output(input.channel_count, plan.normalizer, options.round)
-
+  reader = io.reader_or_stdin(options.input?.path())
   command = exec.any_program(options.program.setting(), options.arguments.texts())
   var pool = Pool.start(command, options.workers, plan.length(), options.timeout)
+
+  // This may wait for a pipe, so it comes after all that can be refused without it.
+  var input = Recording.open(reader)
+  var output = Output(input.channel_count, plan.normalizer, options.round)
   if options.gaps is some(file) { output.list_gaps_in(path_for_gaps(file.path())) }
 
   queue = options.queue else default_queue(options.length)
@@ -121,6 +124,7 @@ fn run_and_report(options: Options) -> Ending {
     if tasks.is_canceled() { return complain(:cut_short, "interrupted") }
     match failure {
       BadWindow(e) => complain(:refused, e.message)
+      BadWav(e) => complain(:refused, e.message)
       CannotStart(e) => complain(:refused, "can't start {options.program.text()}: {e.reason}")
       NotASample(e) => complain(:refused, "line {e.line_number} isn't a 32-bit integer")
       NeverWorked(_) => complain(

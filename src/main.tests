@@ -7,6 +7,7 @@ import server/scenarios {
 }
 import ./fake_filters { crashes_at, garbles_at, hangs_at, run_filter, skips_at }
 import ./model
+import ./wav_files { le, plain_fields, riff, section, wav }
 
 const triangle = "--length 4 --hop 2 --window 0,1,2,1"
 
@@ -541,6 +542,139 @@ test "whatever the disk does, the list has each gap, or else the run says so" wi
         expect list == reported or never_began or found.stderr.contains("incomplete: \"gaps.csv\"")
       }
       else => panic("the run ended with {found.exit_code}")
+    }
+  })
+}
+
+test "a WAV's samples come back exactly, with a line for each frame" with scenarios {
+  bits = each(16, 24, 32)
+  most = (1 << (bits - 1)) - 1
+  samples = [most, -most - 1, -1, 0, 258, -259]
+  with_tool(() => {
+    expect run_command("{triangle} same", wav(1, bits, samples))
+      == CommandResult { stdout: lines_of(samples) }
+
+    write_file("in", wav(2, bits, samples))
+    expect run_command("{triangle} --workers 3 --in in same")
+      == CommandResult { stdout: "{most} {-most - 1}\n-1 0\n258 -259\n" }
+  })
+}
+
+test "a WAV that ends early is its whole frames, with a warning" with scenarios {
+  stated = each(16, 14, 0xffff_ffff)
+  size = each(0..=18)
+  sound = List.filled_by(9, i => i).flat_map(sample => le(sample, 2))[..size]
+  with_tool(() => {
+    header = riff(concat([section("fmt ", plain_fields(2, 16)), "data", le(stated, 4)]))
+    found = run_command("{triangle} same", header + sound)
+    frames = List.filled_by(min(size, stated) / 4, i => "{2 * i} {2 * i + 1}\n")
+    expect found.exit_code == 0 and found.stdout == frames.join("")
+
+    is_short = (size < stated and stated != 0xffff_ffff) or min(size, stated) % 4 != 0
+    expect found.stderr.lines().map(line => line.contains("short"))
+      == if is_short { [true] } else { [] }
+  })
+}
+
+test "a WAV that's refused leaves the list of gaps alone" with scenarios {
+  with_tool(() => {
+    write_file("gaps.csv", "earlier")
+    floats = riff(section("fmt ", plain_fields(1, 32, code: 3)) + section("data", le(0, 4)))
+    expect run_command("{triangle} --gaps gaps.csv same", floats) == refusal(
+      "the recording has float samples, but a WAV needs 1 to 64 channels of 16, 24 or 32-bit integers"
+    )
+    expect read_file("gaps.csv") == "earlier"
+  })
+}
+
+test "a WAV with one channel has its gaps as text does" with scenarios {
+  recording = List.filled_by(12, i => i * i)
+  with_tool(() => {
+    from_text = run_command(listing_gaps, lines_of(recording))
+    list = read_file("gaps.csv")
+    expect run_command(listing_gaps, wav(1, 16, recording)) == from_text
+    expect from_text.exit_code == 1 and read_file("gaps.csv") == list
+  })
+}
+
+test "a signal gives every channel a last gap, wherever it comes among their chunks"
+    with scenarios {
+  queue = each(1..=4)
+  with_tool(() => {
+    write_file("in", wav(3, 16, List.filled(60, 1)))
+    process = start_command("{triangle} --queue {queue} --in in --gaps gaps.csv stuck")
+    _ = tasks.sleep(5s)
+    process.signal(:int)
+    expect process.wait_for_exit(1s) == 130 and process.stdout() == ""
+
+    rows = [1, 2, 3].map(
+      channel => "0,{if queue < 3 { 1 } else { 3 }},the run stopped early,{channel}\n"
+    )
+    expect read_file("gaps.csv") == "first,last,reason,channel\n{rows.join("")}"
+  })
+}
+
+type Several = Int where 2 <= it <= 3
+
+// The acts are for the first chunks, in order of start and then channel.
+fn acting(acts: [Act], channel_count: Int) -> Text {
+  var letters: List<Text> = List.filled(channel_count, "")
+  for index, act in acts { letters[index % channel_count].add(act.letter) }
+  "acts-{letters.join("_")}"
+}
+
+fn interleaved(channels: [List<Int>]) -> List<Int> {
+  List.filled_by(
+    channels[0].size * channels.size,
+    i => channels[i % channels.size][i / channels.size],
+  )
+}
+
+fn unlike_channels(channel_count: Int, sample_count: Int) -> List<List<Int>> {
+  List.filled_by(
+    channel_count,
+    channel => List.filled_by(sample_count, i => i * i - 20 + 1000 * channel),
+  )
+}
+
+test "each channel is filtered by itself, and chunks count in order of start and channel" (
+  acts: Acts,
+  channel_count: Several,
+  give_up: Patience,
+  sample_count: Short,
+  workers: Few,
+  queue: Few,
+) with scenarios {
+  set_time_limit(120s)
+  channels = unlike_channels(channel_count, sample_count + 1)
+  with_tool(() => {
+    options = "{triangle} --workers {workers} --queue {queue} --give-up {give_up}"
+    found = run_command(
+      "{options} {acting(acts, channel_count)}",
+      wav(channel_count, 24, interleaved(channels)),
+    )
+
+    is_broken = 0 < give_up <= acts.size and acts[..give_up].all(act => act.breaks_down)
+    if is_broken
+        and model.given_up_channels(channel_count, channels[0].size, 4, 2, give_up)
+          is some(stopped) {
+      var expected = stopped
+
+      // The last gaps reach the end of the chunk that waits for room in the queues.
+      written = expected.stdout.count("\n")
+      last = min(2 * ((give_up + workers * queue - 1) / channel_count + 1), channels[0].size) - 1
+      for channel in 1..=channel_count {
+        if written > last { break }
+        expected.stderr += "overlap-add: gap in channel {channel}, samples {written} to {last}\n"
+      }
+
+      gaps = found.stderr.strip_suffix(never_worked(give_up)) else panic("it didn't give up")
+      expect without_reasons(CommandResult { ..found, stderr: gaps }) == expected
+    } else {
+      expect without_reasons(found)
+        == model.expected_channels(channels, [0, 1, 2, 1], 2, (start, channel) => {
+          acts.get(start / 2 * channel_count + channel) is some(act) and act is not :answers
+        })
     }
   })
 }

@@ -74,3 +74,65 @@ pub fn given_up(sample_count: Int, length: Int, hop: Int, count: Int) -> Command
 
   result
 }
+
+// The gap of a chunk in one of several channels, which count from 0 here.
+fn gap_in_channel(channel: Int, start: Int, sample_count: Int, length: Int, hop: Int) -> Text {
+  first = start - (length - hop)
+  last = min(first + length, sample_count) - 1
+  "overlap-add: gap in channel {channel + 1}, samples {max(first, 0)} to {last}\n"
+}
+
+// Like `expected`, for several channels. Each is filtered as if it were the whole recording, and
+// `is_lost` takes a start and a channel.
+pub fn expected_channels(
+  channels: [List<Int>],
+  weights: [Int],
+  hop: Int,
+  is_lost: fn(Int, Int) -> Bool,
+) -> CommandResult {
+  sample_count = channels[0].size
+  alone = List.filled_by(channels.size, channel => {
+    expected(channels[channel], weights, hop, start => is_lost(start, channel)).stdout
+  })
+
+  var result = CommandResult {}
+  for frame in 0..sample_count {
+    result.stdout += "{alone.map(text => "{text.lines()[frame]}").join(" ")}\n"
+  }
+
+  for start in starts(sample_count, weights.size, hop) {
+    for channel in 0..channels.size {
+      if not is_lost(start, channel) { continue }
+      result.exit_code = 1
+      result.stderr += gap_in_channel(channel, start, sample_count, weights.size, hop)
+    }
+  }
+
+  result
+}
+
+// Like `given_up`, for several channels.
+pub fn given_up_channels(
+  channel_count: Int,
+  sample_count: Int,
+  length: Int,
+  hop: Int,
+  count: Int,
+) -> CommandResult? {
+  all = starts(sample_count, length, hop)
+    .flat_map(start => { List.filled_by(channel_count, channel => (start, channel)) })
+
+  if all.size < count { return none }
+  var result = CommandResult { exit_code: 2 }
+  for (start, channel) in all[..count] {
+    result.stderr += gap_in_channel(channel, start, sample_count, length, hop)
+  }
+
+  for frame in 0..sample_count {
+    if all[count..].all(chunk => frame < chunk.0 - (length - hop)) {
+      result.stdout += "nan{" nan".repeat(channel_count - 1)}\n"
+    }
+  }
+
+  result
+}

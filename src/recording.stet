@@ -3,6 +3,8 @@ import io
 import ./cutter { Sample }
 import ./frames { ChannelCount }
 import ./samples
+import ./wav_header
+import ./wav_sound { Sound }
 
 // Far more than a sample needs, so that a binary file is refused before it fills the memory.
 const max_line_bytes = 4096
@@ -11,6 +13,7 @@ pub type NotASample { pub line_number: Int }
 
 pub type Recording {
   pub readonly channel_count: ChannelCount,
+  pub readonly sound: Sound?,  // none for text
   input: io.Reader,
   frame_count: Size = 0,
   has_ended: Bool = false,
@@ -18,8 +21,16 @@ pub type Recording {
 }
   claim @fresh.size == @channel_count
 
+// Waits for enough of the input to tell what it is, and for the header if it's a WAV.
 pub fn Recording.open(take input: io.Reader) -> Recording {
-  Recording { channel_count: 1, input, fresh: [[]] }
+  sound = if wav_header.is_next(edit input) {
+    some(Sound(wav_header.parse(edit input)))
+  } else {
+    none
+  }
+
+  channel_count = sound?.format.channel_count else 1
+  Recording { channel_count, sound, input, fresh: List.filled(channel_count, List<Sample>()) }
 }
 
 // Puts the next `count` frames in `fresh`, or as many as are left.
@@ -32,7 +43,12 @@ pub fn Recording.read(edit self, count: Size) {
   for edit column in @fresh { column.clear() }
   if @has_ended { return }
 
-  read_lines(edit @input, edit @fresh[0], count, @frame_count)
+  if edit @sound is some(sound) {
+    sound.read(edit @input, edit @fresh, count)
+  } else {
+    read_lines(edit @input, edit @fresh[0], count, @frame_count)
+  }
+
   @frame_count += @fresh[0].size
   @has_ended = @fresh[0].size < count
 }

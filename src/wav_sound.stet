@@ -1,0 +1,78 @@
+// Reads the frames that follow a WAV's header.
+import io
+import ./cutter { Sample }
+import ./wav_header { Format, Header, SampleBytes }
+
+pub type Sound {
+  pub readonly format: Format,
+  unread_bytes: u64?,  // of its stated size, or none if it goes up to the end of the input
+  end: i128,
+}
+
+pub fn Sound.new(header: Header) -> Sound {
+  Sound { format: header.format, unread_bytes: header.sound_bytes, end: header.end }
+}
+
+// Adds the next `count` frames to the channels' lists. If it adds fewer, the sound has ended.
+pub fn Sound.read(edit self, edit input: io.Reader, edit columns: [List<Sample>], count: Size) {
+  require columns.size == @format.channel_count
+
+  frame_bytes = @format.channel_count * @format.sample_bytes
+  var wanted = count * frame_bytes
+  if @unread_bytes is some(unread) { wanted = Int(min(u64(wanted), unread)) }
+
+  size = min(input.fill(wanted), wanted)
+  for channel, edit column in columns {
+    decode(edit column, input.buffered(), size / frame_bytes, channel, @format)
+  }
+
+  input.skip(size)
+  if edit @unread_bytes is some(unread) { unread -= u64(size) }
+  if size == count * frame_bytes { return }
+
+  if @unread_bytes is some(missing) and missing > 0 {
+    Log.line("overlap-add: the WAV is short: its sound ends {missing} bytes before its stated size")
+  } else if size % frame_bytes != 0 {
+    Log.line("overlap-add: the WAV is short: its sound ends within a frame")
+  }
+
+  // A program that's still writing the later sections to a pipe would fail if they went unread.
+  if Size.of(@end) is some(end) and end > input.position() { _ = input.seek(end) }
+}
+
+// The two's complement number in these bytes, which have the lowest first.
+spec fn signed(bytes: [u8]) -> Int {
+  size = bytes.size
+  if size > 0 and bytes[size - 1] >= 128 {
+    little_endian(bytes) - (1 << (8 * size))
+  } else {
+    little_endian(bytes)
+  }
+}
+
+// Adds one channel's samples from the first `count` frames of `sound`.
+fn decode(edit column: List<Sample>, sound: [u8], count: Size, channel: Int, format: Format) {
+  require 0 <= channel < format.channel_count
+  require count * format.channel_count * format.sample_bytes <= sound.size
+  claim column.size == old column.size + count and (old column).is_prefix_of(column)
+  claim every frame in 0..count {
+    at = (frame * format.channel_count + channel) * format.sample_bytes
+    column[old column.size + frame] == signed(sound[at..at + format.sample_bytes])
+  }
+
+  for frame in 0..count {
+    at = (frame * format.channel_count + channel) * format.sample_bytes
+    column.push(sample_at(sound, at, format.sample_bytes))
+  }
+}
+
+inline fn sample_at(sound: [u8], at: Int, size: SampleBytes) -> Sample {
+  require 0 <= at <= sound.size - size
+  claim result == signed(sound[at..at + size])
+
+  match size {
+    2 => Sample(i16.wrap(sound.load_le16(at)))
+    3 => Sample(i8.wrap(sound[at + 2])) * 65536 + sound.load_le16(at)
+    else => i32.wrap(sound.load_le32(at))
+  }
+}
