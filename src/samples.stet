@@ -47,7 +47,7 @@ pub spec fn nearest(numerator: Int, denominator: Int) -> Int {
   if is_below { below } else { below + 1 }
 }
 
-fn round(numerator: i128, denominator: i128) -> i128 {
+pub fn round(numerator: i128, denominator: i128) -> i128 {
   require denominator > 0
   claim result == nearest(numerator, denominator)
 
