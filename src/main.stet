@@ -1,6 +1,7 @@
 // overlap-add --length N --hop N --window WEIGHTS [OPTIONS] PROGRAM [ARGUMENTS...]
 import cli
 import exec
+import file_details
 import io
 import sockets
 import system
@@ -28,6 +29,7 @@ data Options {
   give_up: GiveUp = 10,    // stop if a worker ends or hangs on all of the first N chunks (0: never)
   round: Bool,             // write the nearest integer in place of an exact fraction
   input: cli.File?,        // a WAV, or text with an integer on each line (default: standard input)
+  out: cli.File?,          // write a WAV of floats here, in place of text on standard output
   gaps: cli.File?,         // where to list the gaps, as CSV
   program: cli.Setting,    // the filter, which answers each line "@START A B ..." with one like it
   arguments: cli.Rest,
@@ -54,8 +56,8 @@ fn default_queue(length: Count) -> Count {
   max(32768.ceil_div(length), 4)
 }
 
-// Says which of the inputs this stream has been redirected to, if any. Only an ordinary file
-// counts, since a terminal or a socket keeps what's written apart from what's read.
+// Says which of the inputs this file is, or this stream has been redirected to. Only an ordinary
+// file counts, since a terminal or a socket keeps what's written apart from what's read.
 fn input_under(stream: Path, options: Options) -> Text? {
   if io.stat(stream)?.kind != :file { return none }
   if io.is_same_file(stream, options.input?.path() else "/dev/stdin") { return "the recording" }
@@ -81,20 +83,58 @@ fn path_for_gaps(file: Path) -> Path {
   if is_redirected(file, "/dev/stderr") { "/dev/stderr" } else { file }
 }
 
+// Says why the WAV can't go to this file, if it can't.
+fn objection_to(out: Path, options: Options) -> Text? {
+  if io.stat(out) is some(stat) and stat.kind is not :file { return "--out isn't an ordinary file" }
+  if input_under(out, options) is some(spoiled) { return "--out is the same file as {spoiled}" }
+  if io.is_same_file(out, "/dev/stderr") { return "--out is the same file as standard error" }
+
+  if are_one_file(out, try options.gaps?.path()) {
+    "--out is the same file as --gaps"
+  } else {
+    none
+  }
+}
+
+// Unlike `io.is_same_file`, this also holds of a file that's yet to be created, even through a
+// link.
+fn are_one_file(first: Path, second: Path) -> Bool {
+  if io.stat(first) is not none or io.stat(second) is not none {
+    return io.is_same_file(first, second)
+  }
+
+  (one, other) = (file_details.resolve_link(first), file_details.resolve_link(second))
+  io.is_within(one, other) and io.is_within(other, one)
+}
+
+// Whether a message would spoil an input, or what's in the file that a refused run has to leave
+// alone.
+fn must_stay_silent(options: Options) -> Bool {
+  if input_under("/dev/stderr", options) is not none { return true }
+  out = options.out?.path() else return false
+  io.stat("/dev/stderr") is some(stat)
+    and stat.kind is :file
+    and stat.size > 0
+    and io.is_same_file(out, "/dev/stderr")
+}
+
 fn read_window(options: Options) -> Text {
   if options.window_file is some(file) { return io.read_text(file.path()) }
   options.window else panic("there's a window or a file of one")
 }
 
 fn run(options: Options) -> Ending {
-  // There's no message, since it would spoil the file.
-  if input_under("/dev/stderr", options) is not none { return :refused }
+  if must_stay_silent(options) { return :refused }
   if input_under("/dev/stdout", options) is some(spoiled) {
     return complain(:refused, "standard output is the same file as {spoiled}")
   }
 
   if would_overwrite_input(options) { return complain(:refused, "--gaps is one of the inputs") }
-  if options.gaps is some(file) and is_redirected(file.path(), "/dev/stdout") {
+  if options.out is some(file) {
+    if objection_to(file.path(), options) is some(objection) {
+      return complain(:refused, objection)
+    }
+  } else if options.gaps is some(file) and is_redirected(file.path(), "/dev/stdout") {
     return complain(:refused, "--gaps is the file that the samples go to")
   }
 
@@ -104,9 +144,29 @@ fn run(options: Options) -> Ending {
   var pool = Pool.start(command, options.workers, plan.length(), options.timeout)
 
   // This may wait for a pipe, so it comes after all that can be refused without it.
-  var input = Recording.open(reader)
+  var input = Recording.open(reader) catch failure {
+    if tasks.is_canceled() and options.out is not none {
+      Log.line("overlap-add: no WAV was begun, so --out is as it was")
+    }
+
+    fail failure
+  }
+
+  if options.out is not none and input.sound is none {
+    return complain(:refused, "--out needs a WAV recording, and this one is text")
+  }
+
   var output = Output(input.channel_count, plan.normalizer, options.round)
   if options.gaps is some(file) { output.list_gaps_in(path_for_gaps(file.path())) }
+
+  // This comes last, so that any other refusal leaves the file alone.
+  if options.out is some(out) and input.sound is some(sound) {
+    file = io.open_to_write(out.path()) catch cause {
+      return complain(:refused, "can't create --out: {cause}")
+    }
+
+    output.write_wav_to(file, sound.format)
+  }
 
   queue = options.queue else default_queue(options.length)
   max_in_flight = options.workers * queue

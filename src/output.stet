@@ -1,5 +1,5 @@
-// Where the results go: the samples to standard output, and the gaps to standard error and to a
-// file of their own, if there is one.
+// Where the results go: the samples to standard output or a WAV, and the gaps to standard error and
+// to a file of their own, if there is one.
 import file_changes
 import io
 import system
@@ -7,6 +7,8 @@ import ./backlog { Loss }
 import ./frames { ChannelCount, are_columns, frames_of }
 import ./mixer { Gap }
 import ./samples { lines, splits_between_frames }
+import ./wav_header { Format }
+import ./wav_writer { Writer }
 
 const flush_bytes = 64 << 10
 
@@ -21,6 +23,7 @@ pub type Output {
   pub readonly channel_count: ChannelCount,
   pub readonly normalizer: Int,
   pub readonly rounds: Bool,
+  pub readonly wav: Writer? = none,  // takes the frames in place of `text`
   gap_file: io.File? = none,
   text: Text = "",
   written_bytes: Size = 0,               // how much of `text` has left
@@ -30,11 +33,20 @@ pub type Output {
   pub readonly gaps: ProofOnly<List<List<Gap>>>,  // each channel's reported gaps
 } where normalizer != 0
   claim @written_count <= @added.size and @written_bytes <= @text.size
-  claim @text.bytes[@written_bytes..] == lines(@added[@written_count..], @normalizer, @rounds)
+  claim @wav is not none
+    or @text.bytes[@written_bytes..] == lines(@added[@written_count..], @normalizer, @rounds)
+  claim if @wav is some(wav) {
+    @text.is_empty()
+      and wav.format.channel_count == @channel_count
+      and wav.added_count == @added.size
+      and wav.counted == @written_count
+  }
   claim @gaps.size == @channel_count and @has_gaps == any gaps in @gaps { gaps.size > 0 }
 
-// The lines of the frames that have left.
-pub spec fn Output.written(self) -> [u8] { lines(@added[..@written_count], @normalizer, @rounds) }
+// The lines of the frames that have left, unless they went to a WAV.
+pub spec fn Output.written(self) -> [u8] {
+  if @wav is none { lines(@added[..@written_count], @normalizer, @rounds) } else { [] }
+}
 
 // Whether what's been printed is just what has to be added to `before` to make `after`.
 pub spec fn has_printed(before: [u8], after: [u8]) -> Bool {
@@ -60,6 +72,24 @@ pub fn Output.list_gaps_in(edit self, path: Path) {
   add_row(edit @gap_file, "first,last,reason{if @channel_count > 1 { ",channel" } else { "" }}\n")
 }
 
+// Sends the frames to this file, as a WAV for a recording in this format.
+pub fn Output.write_wav_to(edit self, take file: io.File, format: Format) {
+  proved require @added.size == 0
+  require format.channel_count == @channel_count
+
+  var wav = Writer(file, format)
+  as_cleanup(() => wav.start()) catch cause {
+    warn_of_bad_wav(cause)
+    fail OutputLost { cause }
+  }
+
+  @wav = wav
+}
+
+fn warn_of_bad_wav(cause: io.Error) {
+  Log.line("overlap-add: --out couldn't be left as a valid WAV: {cause}")
+}
+
 pub fn Output.add(edit self, columns: [List<i128?>]) {
   proved require columns.size == @channel_count and are_columns(columns)
   claim @added == old @added + frames_of(columns)
@@ -67,6 +97,17 @@ pub fn Output.add(edit self, columns: [List<i128?>]) {
 
   // However long the recording is, less than 64 KB of output is held back.
   claim if succeeds { @text.size < 65536 }
+
+  if edit @wav is some(wav) {
+    // A signal mustn't break off a sync, which would lose all that came after the last one.
+    @added = proof_only(@added + frames_of(columns))
+    as_cleanup(() => wav.add(columns, @normalizer, @rounds)) catch cause {
+      fail OutputLost { cause }
+    }
+
+    @written_count = wav.counted
+    return
+  }
 
   samples.write(edit @text, columns, @normalizer, @rounds)
   @added = proof_only(@added + frames_of(columns))
@@ -77,6 +118,11 @@ pub fn Output.flush(edit self) {
   claim if succeeds { @written_count == @added.size and @text.is_empty() }
   claim has_printed(old @written(), @written()) or (fails and io.write_stdout failed _)
 
+  if edit @wav is some(wav) {
+    as_cleanup(() => wav.flush()) catch cause { fail OutputLost { cause } }
+    @written_count = wav.counted
+  }
+
   while @written_bytes < @text.size {
     invariant has_printed(old @written(), @written())
 
@@ -85,6 +131,16 @@ pub fn Output.flush(edit self) {
 
   @text.clear()
   @written_bytes = 0
+}
+
+// After an early stop, makes a WAV end with the frames that count as written, or says that it
+// can't.
+pub fn Output.salvage(edit self) {
+  claim @written_count >= old @written_count and @written() == old @written()
+
+  edit wav = @wav else return
+  as_cleanup(() => wav.salvage()) catch cause { warn_of_bad_wav(cause) }
+  @written_count = wav.counted
 }
 
 fn Output.write_some_lines(edit self) {

@@ -149,6 +149,8 @@ pub fn run(
 
   var pipeline = Pipeline(plan, input.channel_count, give_up)
   pipeline.stream(edit input, edit pool, edit output, max_in_flight) catch failure {
+    output.salvage()
+
     // The first failure sets the exit code, and the last gaps get logged either way.
     pipeline.finish(edit output) catch lost {
       Log.line("overlap-add: the list of gaps is incomplete: {lost.cause}")

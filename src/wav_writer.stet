@@ -91,15 +91,19 @@ pub type Writer {
   claim @counted <= @synced_count <= @stored_count <= @added_count
   claim @unstored.size == (@added_count - @stored_count) * frame_bytes(@format)
 
+pub fn Writer.new(take file: io.File, format: Format) -> Writer {
+  claim result.format == format and result.added_count == 0
+
+  Writer { format, file }
+}
+
 // Replaces what the file holds with a WAV that has no frames yet.
-pub fn Writer.start(take file: io.File, format: Format) -> Writer {
-  claim if succeeds { result.format == format and result.added_count == 0 }
+pub fn Writer.start(edit self) {
+  proved require @added_count == 0
 
   // The old sound has to be gone for good before any of the new is written over it.
-  file.resize(0)
-  var writer = Writer { format, file }
-  writer.count_stored()
-  writer
+  @file.resize(0)
+  @count_stored()
 }
 
 pub fn Writer.add(edit self, columns: [List<i128?>], normalizer: Int, rounds: Bool) {

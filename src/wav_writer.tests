@@ -7,7 +7,9 @@ const stereo = Format { channel_count: 2, rate: 48000, sample_bytes: 2 }
 
 fn started(format: Format) -> Writer {
   Fs.files["out"] = List.filled(1000, u8(7))
-  Writer.start(io.open_to_write("out"), format)
+  var writer = Writer(io.open_to_write("out"), format)
+  writer.start()
+  writer
 }
 
 fn written(scale: F64 = 32768.0) -> FloatWav {
