@@ -58,11 +58,12 @@ pub fn Cutter.cut(edit self, fresh: [Sample]) -> Chunk? {
   sample_count = @sample_count + fresh.size
   start = try @plan.start(@chunk_count, sample_count)
 
-  var samples = @overlap + fresh
-  samples.grow_to(@plan.length(), 0)
-  values = List.filled_by(samples.size, i => Int(@plan.weights[i]) * samples[i])
+  // The overlap grows into the whole chunk, and is then cut back to the next overlap.
+  @overlap.extend(fresh)
+  @overlap.grow_to(@plan.length(), 0)
+  values = List.filled_by(@overlap.size, i => Int(@plan.weights[i]) * @overlap[i])
+  @overlap.remove_range(0, @plan.hop)
 
-  @overlap = copy samples[@plan.hop..]
   @chunk_count += 1
   @sample_count = sample_count
   @recording = proof_only(@recording + fresh)

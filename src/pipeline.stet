@@ -206,12 +206,13 @@ fn Pipeline.stream(
   // The stream is held back while the queues are full.
   claim before Pool.send(to, _, _) { to.sent.size - to.received.size < max_in_flight }
 
+  var chunks = List<Chunk>()
   loop {
     // Between chunks, the parts agree on what's been done, and it's what has been printed.
     invariant @is_in_step(pool, output) and io.printed() == output.written()
 
     input.read(@plan.hop)
-    chunks = @cut(input)
+    @cut(input, edit chunks)
     if chunks.is_empty() { break }
 
     for index, chunk in chunks {
@@ -239,15 +240,13 @@ fn Pipeline.label(self, start: Size, channel: Int) -> Label {
   Label { start, channel: number_of(channel, @channel_count) }
 }
 
-// Returns each channel's next chunk, or nothing after the last. They're all cut before any is sent,
-// so wherever the run stops, the channels have got equally far.
-fn Pipeline.cut(edit self, input: Recording) -> List<Chunk> {
-  var chunks = List<Chunk>()
+// Puts each channel's next chunk in `chunks`, or nothing after the last. They're all cut before any
+// is sent, so wherever the run stops, the channels have got equally far.
+fn Pipeline.cut(edit self, input: Recording, edit chunks: List<Chunk>) {
+  chunks.clear()
   for index, fresh in input.fresh {
     if @channels[index].cut(fresh) is some(chunk) { chunks.push(chunk) }
   }
-
-  chunks
 }
 
 fn Pipeline.settle_oldest(edit self, edit pool: Pool, edit output: Output) {
