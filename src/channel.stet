@@ -1,9 +1,9 @@
 // One channel's way through a run. It's cut and mixed by itself, and sees nothing of the others.
 import ./backlog { Outcome, Queued }
-import ./cutter { Chunk, Cutter, Sample }
+import ./cutter { Chunk, Cutter, Sample, padded }
 import ./mixer { Gap, Mixer, Settled, Ticket }
 import ./plan { Plan }
-import ./rules { answers_of, are_cut_from, are_gaps_of, is_span_of }
+import ./rules { answers_of, are_cut_from, are_gaps_of, end_of, first_in, gaps_stay, is_span_of }
 
 pub type Channel {
   pub readonly cutter: Cutter,
@@ -35,6 +35,41 @@ pub spec fn Channel.accounts_for(
     and are_gaps_of(gaps, @cutter.plan, @mixer.answers, @cutter.sample_count)
 }
 
+// Whether this is the channel `earlier`, after it was given these samples to cut.
+pub spec fn Channel.has_read(self, earlier: Channel, fresh: [Sample]) -> Bool {
+  (before, after) = (earlier.cutter, @cutter)
+  has_chunk = before.chunk_count < before.plan.chunk_count(after.sample_count)
+  identical(@mixer, earlier.mixer)
+    and after.recording == before.recording + fresh
+    and after.chunk_count == before.chunk_count + (if has_chunk { 1 } else { 0 })
+    and (fresh.size == 0 or before.sample_count == before.chunk_count * before.plan.hop)
+}
+
+pub spec fn Channel.has_just_cut(self, chunk: Chunk) -> Bool {
+  plan = @cutter.plan
+  chunk.span.start == (@cutter.chunk_count - 1) * plan.hop
+    and chunk.values.size == plan.length()
+    and every i, value in chunk.values {
+      value == plan.weights[i] * padded(plan, @cutter.recording, chunk.span.start + i)
+    }
+}
+
+pub proof fn reading_keeps_account(
+  earlier: Channel,
+  later: Channel,
+  fresh: [Sample],
+  sent: [Queued],
+  received: [Outcome],
+  added: [i128?],
+  gaps: [Gap],
+) {
+  require later.has_read(earlier, fresh), earlier.accounts_for(sent, received, added, gaps)
+  claim later.accounts_for(sent, received, added, gaps)
+
+  (before, after) = (earlier.cutter, later.cutter)
+  gaps_stay(gaps, before.plan, earlier.mixer.answers, before.sample_count, after.sample_count)
+}
+
 pub fn Channel.new(plan: Plan) -> Channel {
   claim result.cutter.plan == plan and result.cutter.chunk_count == 0
 
@@ -43,6 +78,13 @@ pub fn Channel.new(plan: Plan) -> Channel {
 
 // Cuts the next chunk, as `Cutter.cut` does. That chunk then has to be settled or abandoned.
 pub fn Channel.cut(edit self, fresh: [Sample]) -> Chunk? {
+  claim @has_read(old self, fresh)
+  claim if result is some(chunk) {
+    @cutter.chunk_count == old @cutter.chunk_count + 1 and @has_just_cut(chunk)
+  } else {
+    @cutter.chunk_count == old @cutter.chunk_count
+  }
+
   chunk = try @cutter.cut(fresh)
   @tickets.push_back(Ticket(chunk.span))
   chunk
@@ -50,6 +92,16 @@ pub fn Channel.cut(edit self, fresh: [Sample]) -> Chunk? {
 
 // Settles the oldest chunk, as `Mixer.settle` does.
 pub fn Channel.settle(edit self, answer: List<Int>?) -> Settled {
+  proved require @mixer.answers.size < @cutter.chunk_count
+  spec index = old @mixer.answers.size
+  claim identical(@cutter, old @cutter) and @mixer.answers == old @mixer.answers + [answer]
+  claim @mixer.given == old @mixer.given + result.totals
+  claim (result.gap is none) == (answer is not none)
+  claim if result.gap is some(gap) {
+    gap.first == first_in(@cutter.plan, index)
+      and gap.last == end_of(@cutter.plan, index, @cutter.sample_count) - 1
+  }
+
   @mixer.settle(@tickets.pop_front() else panic("a chunk is on its way"), answer)
 }
 

@@ -31,6 +31,11 @@ pub spec fn column(frames: [List<i128?>], channel: Int) -> [i128?] {
   frames.map(frame => frame.get(channel) else none)
 }
 
+pub proof fn columns_come_back(frames: [List<i128?>], columns: [List<i128?>], channel: Int) {
+  require are_columns(columns), 0 <= channel < columns.size
+  claim column(frames + frames_of(columns), channel) == column(frames, channel) + columns[channel]
+}
+
 // One channel's share of a run's chunks, or of their outcomes, which go to the channels in turn.
 pub spec fn in_channel<T: Exact>(items: [T], channel_count: ChannelCount, channel: Int) -> [T] {
   claim if 0 <= channel < channel_count {
@@ -42,4 +47,32 @@ pub spec fn in_channel<T: Exact>(items: [T], channel_count: ChannelCount, channe
   last = items.size - 1
   earlier = in_channel(items[..last], channel_count, channel)
   if last % channel_count == channel { earlier + [items[last]] } else { earlier }
+}
+
+pub proof fn one_more<T: Exact>(items: [T], item: T, channel_count: ChannelCount) {
+  claim every channel in 0..channel_count {
+    earlier = in_channel(items, channel_count, channel)
+    in_channel(items + [item], channel_count, channel)
+      == if items.size % channel_count == channel { earlier + [item] } else { earlier }
+  }
+
+  prove (items + [item])[..items.size] == items
+}
+
+pub proof fn place_of(count: Int, channel_count: ChannelCount, round: Int, channel: Int) {
+  require round >= 0, 0 <= channel < channel_count, count == round * channel_count + channel
+  claim count / channel_count == round and count % channel_count == channel
+}
+
+pub proof fn next_turn(count: Int, channel_count: ChannelCount) {
+  require count >= 0
+
+  spec channel = count % channel_count
+  claim (count + 1) % channel_count == if channel == channel_count - 1 { 0 } else { channel + 1 }
+
+  if channel == channel_count - 1 {
+    place_of(count + 1, channel_count, count / channel_count + 1, 0)
+  } else {
+    place_of(count + 1, channel_count, count / channel_count, channel + 1)
+  }
 }

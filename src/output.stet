@@ -6,7 +6,7 @@ import system
 import ./backlog { Loss }
 import ./frames { ChannelCount, are_columns, frames_of }
 import ./mixer { Gap }
-import ./samples { lines, splits_between_frames }
+import ./samples { lines, lines_join, splits_between_frames }
 import ./wav_header { Format }
 import ./wav_writer { Writer }
 
@@ -41,6 +41,8 @@ pub type Output {
       and wav.added_count == @added.size
       and wav.counted == @written_count
   }
+  claim every frame in @added { frame.size == @channel_count }
+  claim @added.size > 0 or @text.is_empty()
   claim @gaps.size == @channel_count and @has_gaps == any gaps in @gaps { gaps.size > 0 }
 
 // The lines of the frames that have left, unless they went to a WAV.
@@ -78,7 +80,7 @@ pub fn Output.write_wav_to(edit self, take file: io.File, format: Format) {
   require format.channel_count == @channel_count
 
   var wav = Writer(file, format)
-  as_cleanup(() => wav.start()) catch cause {
+  wav.start() catch cause {
     warn_of_bad_wav(cause)
     fail OutputLost { cause }
   }
@@ -99,18 +101,18 @@ pub fn Output.add(edit self, columns: [List<i128?>]) {
   claim if succeeds { @text.size < 65536 }
 
   if edit @wav is some(wav) {
-    // A signal mustn't break off a sync, which would lose all that came after the last one.
     @added = proof_only(@added + frames_of(columns))
-    as_cleanup(() => wav.add(columns, @normalizer, @rounds)) catch cause {
-      fail OutputLost { cause }
-    }
-
+    wav.add(columns, @normalizer, @rounds) catch cause { fail OutputLost { cause } }
     @written_count = wav.counted
     return
   }
 
+  spec unwritten = @added[@written_count..]
   samples.write(edit @text, columns, @normalizer, @rounds)
   @added = proof_only(@added + frames_of(columns))
+  prove @added[@written_count..] == unwritten + frames_of(columns)
+  proof lines_join(unwritten, frames_of(columns), @normalizer, @rounds)
+  prove @added[..@written_count] == (old @added)[..@written_count]
   if @text.size >= flush_bytes { @flush() }
 }
 
@@ -119,7 +121,7 @@ pub fn Output.flush(edit self) {
   claim has_printed(old @written(), @written()) or (fails and io.write_stdout failed _)
 
   if edit @wav is some(wav) {
-    as_cleanup(() => wav.flush()) catch cause { fail OutputLost { cause } }
+    wav.flush() catch cause { fail OutputLost { cause } }
     @written_count = wav.counted
   }
 
@@ -139,7 +141,7 @@ pub fn Output.salvage(edit self) {
   claim @written_count >= old @written_count and @written() == old @written()
 
   edit wav = @wav else return
-  as_cleanup(() => wav.salvage()) catch cause { warn_of_bad_wav(cause) }
+  wav.salvage() catch cause { warn_of_bad_wav(cause) }
   @written_count = wav.counted
 }
 

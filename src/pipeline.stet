@@ -1,8 +1,14 @@
 // Moves each channel of a recording through its cutter, the workers and its mixer, to the output.
+part pipeline_proofs
+
 import io
-import ./channel { Channel }
-import ./cutter { Chunk }
-import ./frames { ChannelCount, column, in_channel, number_of }
+import ./backlog { Queued }
+import ./channel { Channel, reading_keeps_account }
+import ./cutter { Chunk, Sample }
+import ./frames {
+  ChannelCount, are_columns, column, columns_come_back, frames_of, in_channel, next_turn, number_of,
+  one_more, place_of,
+}
 import ./mixer { Gap, are_totals }
 import ./output { Output, OutputLost, has_printed }
 import ./plan { Plan }
@@ -32,6 +38,14 @@ type Pipeline {
 // How many frames have been put in chunks.
 fn Pipeline.frame_count(self) -> Size { @channels[0].cutter.sample_count }
 
+// How many chunks each channel has cut.
+spec fn Pipeline.round_count(self) -> Int { @channels[0].cutter.chunk_count }
+
+spec fn Pipeline.has_just_cut(self, chunks: [Chunk]) -> Bool {
+  chunks.size == @channel_count
+    and every index, chunk in chunks { @channels[index].has_just_cut(chunk) }
+}
+
 // Whether the pool and the output have been given only what the channels have made. This holds
 // wherever the run stops.
 spec fn Pipeline.is_sound(self, pool: Pool, output: Output) -> Bool {
@@ -48,19 +62,18 @@ spec fn Pipeline.is_sound(self, pool: Pool, output: Output) -> Bool {
     }
 }
 
-// Whether the output has all of the mixers' totals, but for those that wait for a later channel's.
-spec fn Pipeline.has_passed_on(self, pool: Pool, output: Output) -> Bool {
+// Whether the output has all of the mixers' totals, but for the first `count` channels' latest.
+spec fn Pipeline.is_holding(self, count: Int, output: Output) -> Bool {
   every index, channel in @channels {
     added = column(output.added, index)
-    is_ahead = index < pool.received.size % @channel_count
-    channel.mixer.given == if is_ahead { added + @totals[index] } else { added }
+    channel.mixer.given == if index < count { added + @totals[index] } else { added }
   }
 }
 
 // Whether all of that holds, and there's no cause to give up.
 spec fn Pipeline.is_in_step(self, pool: Pool, output: Output) -> Bool {
   @is_sound(pool, output)
-    and @has_passed_on(pool, output)
+    and @is_holding(pool.received.size % @channel_count, output)
     and not never_worked(pool.received, @give_up)
 }
 
@@ -68,6 +81,19 @@ spec fn Pipeline.is_in_step(self, pool: Pool, output: Output) -> Bool {
 spec fn Pipeline.has_given_up(self, pool: Pool, output: Output) -> Bool {
   never_worked(pool.received, @give_up)
     and output.written_count == min(first_in(@plan, @give_up / @channel_count), @frame_count())
+}
+
+spec fn Pipeline.is_done(self, pool: Pool, output: Output) -> Bool {
+  output.channel_count == @channel_count and every index, channel in @channels {
+    is_complete(
+      @plan,
+      channel.cutter.recording,
+      in_channel(pool.sent, @channel_count, index),
+      in_channel(pool.received, @channel_count, index),
+      column(output.added, index),
+      output.gaps[index],
+    )
+  }
 }
 
 // Filters the whole recording, with at most `max_in_flight` chunks on their way at a time. It
@@ -149,6 +175,7 @@ pub fn run(
 
   var pipeline = Pipeline(plan, input.channel_count, give_up)
   pipeline.stream(edit input, edit pool, edit output, max_in_flight) catch failure {
+    proof frames_so_far(pipeline, pool, output)
     output.salvage()
 
     // The first failure sets the exit code, and the last gaps get logged either way.
@@ -159,11 +186,15 @@ pub fn run(
     fail failure
   }
 
+  proof frames_so_far(pipeline, pool, output)
   pipeline.finish(edit output)
   pool.finish()
 }
 
 fn Pipeline.new(plan: Plan, channel_count: ChannelCount, give_up: Int) -> Pipeline {
+  claim result.plan == plan and result.channel_count == channel_count and result.give_up == give_up
+  claim result.round_count() == 0
+
   var channels = List<Channel>()
   for _ in 0..channel_count { channels.push(Channel(plan)) }
   Pipeline {
@@ -183,21 +214,11 @@ fn Pipeline.stream(
   max_in_flight: Int,
 ) {
   proved require max_in_flight >= 1 and input.channel_count == @channel_count
-  proved require @channels[0].cutter.chunk_count == 0 and @is_in_step(pool, output)
+  proved require @round_count() == 0 and pool.sent.size == 0 and @is_in_step(pool, output)
   claim if succeeds {
-    every index, channel in @channels {
-      is_complete(
-        @plan,
-        channel.cutter.recording,
-        in_channel(pool.sent, @channel_count, index),
-        in_channel(pool.received, @channel_count, index),
-        column(output.added, index),
-        output.gaps[index],
-      )
-    }
+    @is_done(pool, output) and output.written_count == output.added.size
   }
 
-  claim if succeeds { output.written_count == output.added.size }
   claim io.printed() == output.written() or (fails and io.write_stdout failed _)
   claim @is_sound(pool, output)
   claim if fails NeverWorked(_) { @has_given_up(pool, output) }
@@ -210,18 +231,30 @@ fn Pipeline.stream(
   loop {
     // Between chunks, the parts agree on what's been done, and it's what has been printed.
     invariant @is_in_step(pool, output) and io.printed() == output.written()
+    invariant pool.sent.size == @round_count() * @channel_count
+    invariant pool.sent.size - pool.received.size <= max_in_flight
+    invariant input.channel_count == @channel_count
 
     input.read(@plan.hop)
+    spec earlier = self
     @cut(input, edit chunks)
+    proof cutting_keeps_step(earlier, self, input.fresh, pool, output)
     if chunks.is_empty() { break }
 
     for index, chunk in chunks {
+      invariant @is_in_step(pool, output) and io.printed() == output.written()
+      invariant pool.sent.size == (@round_count() - 1) * @channel_count + index
+      invariant pool.sent.size - pool.received.size <= max_in_flight
+      invariant @has_just_cut(chunks)
+
       // Workers take turns, so the oldest chunk is in the very queue that this one has to join.
       if pool.sent_count - pool.received_count == max_in_flight {
         @settle_oldest(edit pool, edit output)
       }
 
+      spec before = pool
       pool.send(@label(chunk.span.start, index), chunk.values)
+      proof sending_keeps_step(self, before, pool, output, index, chunk)
     }
   }
 
@@ -229,10 +262,13 @@ fn Pipeline.stream(
   while pool.received_count < pool.sent_count {
     // The same goes on while the queues drain.
     invariant @is_in_step(pool, output) and io.printed() == output.written()
+    invariant pool.sent.size == @round_count() * @channel_count
+    invariant @round_count() == @plan.chunk_count(@frame_count())
 
     @settle_oldest(edit pool, edit output)
   }
 
+  proof drained_run_is_complete(self, pool, output)
   output.flush()
 }
 
@@ -243,8 +279,32 @@ fn Pipeline.label(self, start: Size, channel: Int) -> Label {
 // Puts each channel's next chunk in `chunks`, or nothing after the last. They're all cut before any
 // is sent, so wherever the run stops, the channels have got equally far.
 fn Pipeline.cut(edit self, input: Recording, edit chunks: List<Chunk>) {
+  proved require input.channel_count == @channel_count
+  proved require every fresh in input.fresh { fresh.size == input.fresh[0].size }
+  claim every index, channel in @channels {
+    channel.has_read((old @channels)[index], input.fresh[index])
+  }
+
+  claim if chunks.size == 0 {
+    @round_count() == old @round_count() and @round_count() == @plan.chunk_count(@frame_count())
+  } else {
+    @round_count() == old @round_count() + 1 and @has_just_cut(chunks)
+  }
+
+  spec has_more = @round_count() < @plan.chunk_count(@frame_count() + input.fresh[0].size)
   chunks.clear()
   for index, fresh in input.fresh {
+    invariant @channels.size == @channel_count and chunks.size == if has_more { index } else { 0 }
+    invariant every later in index..@channel_count {
+      identical(@channels[later], (old @channels)[later])
+    }
+
+    invariant every done in 0..index {
+      @channels[done].has_read((old @channels)[done], input.fresh[done])
+    }
+
+    invariant every done, chunk in chunks { @channels[done].has_just_cut(chunk) }
+
     if @channels[index].cut(fresh) is some(chunk) { chunks.push(chunk) }
   }
 }
@@ -255,13 +315,49 @@ fn Pipeline.settle_oldest(edit self, edit pool: Pool, edit output: Output) {
     @is_in_step(pool, output) and pool.received.size == old pool.received.size + 1
   }
 
+  claim every index, channel in @channels {
+    identical(channel.cutter, (old @channels)[index].cutter)
+  }
+
   claim has_printed(old output.written(), output.written()) or (fails and io.write_stdout failed _)
   claim @is_sound(pool, output)
   claim if fails NeverWorked(_) { @has_given_up(pool, output) }
   claim if never_worked(pool.received, @give_up) { fails and pool.received.size == @give_up }
 
   index = pool.received_count % @channel_count
+  @receive(index, edit pool, edit output)
+  proof next_turn(pool.received.size - 1, @channel_count)
+  if index == @channel_count - 1 {
+    proof totals_line_up(self, pool, output)
+    output.add(@totals)
+  }
+
+  prove @is_sound(pool, output) and @is_holding(pool.received.size % @channel_count, output)
+  if @give_up > 0 and pool.breakdown_count == @give_up {
+    proof frames_so_far(self, pool, output)
+    output.flush()
+    fail NeverWorked {}
+  }
+}
+
+// Waits for the oldest chunk, which is in this channel, and mixes it or reports its gap.
+fn Pipeline.receive(edit self, index: Int, edit pool: Pool, edit output: Output) {
+  proved require @is_sound(pool, output) and pool.received.size < pool.sent.size
+  proved require index == pool.received.size % @channel_count and @is_holding(index, output)
+  claim @is_sound(pool, output)
+  claim if succeeds {
+    @is_holding(index + 1, output) and pool.received.size == old pool.received.size + 1
+  }
+
+  claim (old pool.received).is_prefix_of(pool.received)
+    and pool.received.size <= old pool.received.size + 1
+  claim every other, channel in @channels {
+    identical(channel.cutter, (old @channels)[other].cutter)
+  }
+
+  proof oldest_is_next(self, pool, output, index)
   outcome = pool.receive(@label(@channels[index].mixer.next_start, index))
+  proof one_more(old pool.received, outcome, @channel_count)
   match take outcome {
     :answered(values) => @totals[index] = @channels[index].settle(values).totals
     :lost(loss) => {
@@ -269,12 +365,6 @@ fn Pipeline.settle_oldest(edit self, edit pool: Pool, edit output: Output) {
       output.report(index, settled.gap else panic("a lost chunk has a gap"), loss)
       @totals[index] = settled.totals
     }
-  }
-
-  if index == @channel_count - 1 { output.add(@totals) }
-  if @give_up > 0 and pool.breakdown_count == @give_up {
-    output.flush()
-    fail NeverWorked {}
   }
 }
 

@@ -19,7 +19,7 @@ pub type Recording {
   has_ended: Bool = false,
   pub readonly fresh: List<List<Sample>>,  // each channel's samples from the latest `read`
 }
-  claim @fresh.size == @channel_count
+  claim @fresh.size == @channel_count and @channel_count == (@sound?.format.channel_count else 1)
 
 // Waits for enough of the input to tell what it is, and for the header if it's a WAV.
 pub fn Recording.open(take input: io.Reader) -> Recording {

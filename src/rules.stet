@@ -2,9 +2,9 @@
 import ./backlog { Outcome, Queued }
 import ./cutter { Sample, Span, padded }
 import ./frames { ChannelCount }
-import ./mixer { Gap, are_totals, is_lost, unfiltered_recording_comes_back }
+import ./mixer { Gap, are_totals, are_unchanged, is_lost, unfiltered_recording_comes_back }
 import ./plan { Plan }
-import ./samples { lines, shown }
+import ./samples { lines, row, shown }
 
 // Whether every planned chunk was sent and got an outcome, the output has one total for each
 // recorded sample, and the gaps are those of the lost chunks.
@@ -165,7 +165,8 @@ proof fn gaps_have_lost_samples(
   }
 }
 
-// If every chunk comes back as it was sent, a complete run has no gaps, and prints the recording.
+// If every chunk comes back as it was sent, a complete channel has no gaps, and prints as it was
+// recorded.
 pub proof fn unfiltered_run_prints_the_recording(
   plan: Plan,
   recording: [Sample],
@@ -178,23 +179,45 @@ pub proof fn unfiltered_run_prints_the_recording(
   require is_complete(plan, recording, sent, outcomes, totals, gaps)
   require every i, outcome in outcomes { outcome is :answered(values) and values == sent[i].values }
   claim gaps.size == 0
+  claim every sample in 0..recording.size {
+    totals[sample] is some(sum) and sum == recording[sample] * plan.normalizer
+  }
+
+  claim every sample in 0..recording.size {
+    shown(totals[sample], plan.normalizer, rounds) == signed_decimal(recording[sample])
+  }
+
+  // If it's the only channel, that's the whole output.
   claim lines(totals.map(total => [total]), plan.normalizer, rounds)
     == recording.flat_map(sample => signed_decimal(sample) + ['\n'])
 
   answers = answers_of(outcomes)
   answered_chunks_have_no_gaps(gaps, plan, answers, recording.size)
+  prove are_unchanged(plan, recording, answers)
+  prove plan.lead_in() + recording.size <= answers.size * plan.hop or recording.size == 0
   prove every sample in 0..recording.size {
     totals[sample] is some(sum) and sum == recording[sample] * plan.normalizer
   } by {
     unfiltered_recording_comes_back(plan, recording, answers, sample)
   }
 
+  prove every sample in 0..recording.size {
+    shown(totals[sample], plan.normalizer, rounds) == signed_decimal(recording[sample])
+  } by {
+    whole_total_is_shown(recording[sample], totals[sample], plan.normalizer, rounds)
+  }
+
   flat_map_same(
-    totals,
-    total => shown(total, plan.normalizer, rounds) + ['\n'],
+    totals.map(total => [total]),
+    frame => row(frame, plan.normalizer, rounds) + ['\n'],
     recording,
     sample => signed_decimal(sample) + ['\n'],
   )
+}
+
+proof fn whole_total_is_shown(sample: Int, total: i128?, normalizer: Int, rounds: Bool) {
+  require normalizer != 0, total is some(sum) and sum == sample * normalizer
+  claim shown(total, normalizer, rounds) == signed_decimal(sample)
 }
 
 proof fn answered_chunks_have_no_gaps(gaps: [Gap], plan: Plan, answers: [List<Int>?], count: Int) {

@@ -134,6 +134,16 @@ fn write_value(edit out: Text, total: i128?, normalizer: Int, rounds: Bool) {
   }
 }
 
+pub proof fn lines_join(
+  first: [List<i128?>],
+  second: [List<i128?>],
+  normalizer: Int,
+  rounds: Bool,
+) {
+  claim lines(first + second, normalizer, rounds)
+    == lines(first, normalizer, rounds) + lines(second, normalizer, rounds)
+}
+
 // Lines that are cut after a line ending are cut between two frames, and the endings say which.
 pub proof fn splits_between_frames(frames: [List<i128?>], normalizer: Int, rounds: Bool, at: Int) {
   spec text = lines(frames, normalizer, rounds)

@@ -13,9 +13,14 @@ pub fn Sound.new(header: Header) -> Sound {
   Sound { format: header.format, unread_bytes: header.sound_bytes, end: header.end }
 }
 
-// Adds the next `count` frames to the channels' lists. If it adds fewer, the sound has ended.
+// Puts the next `count` frames in the channels' empty lists. If there are fewer, the sound has
+// ended.
 pub fn Sound.read(edit self, edit input: io.Reader, edit columns: [List<Sample>], count: Size) {
   require columns.size == @format.channel_count
+  proved require every column in columns { column.is_empty() }
+  claim if succeeds {
+    every column in columns { column.size == columns[0].size }
+  }
 
   frame_bytes = @format.channel_count * @format.sample_bytes
   var wanted = count * frame_bytes

@@ -29,10 +29,17 @@ fn file_bytes(format: Format, frame_count: Size) -> Int {
   header_bytes(format) + frame_count * frame_bytes(format)
 }
 
+// The size of the sound, as a reader finds it in one of these headers.
+spec fn stated_bytes(bytes: [u8]) -> Int? {
+  if bytes.size < 36 { return none }
+  little_endian(if bytes.starts_with("RF64") { bytes[28..36] } else { bytes[bytes.size - 4..] })
+}
+
 // The header for a recording's format. A RIFF has a JUNK section in place of an RF64's ds64, so
 // that one can become the other without moving the sound.
 fn header(format: Format, frame_count: Size) -> List<u8> {
   claim result.size == header_bytes(format)
+  claim stated_bytes(result) == frame_count * frame_bytes(format)
 
   sound_bytes = frame_count * frame_bytes(format)
   riff_bytes = file_bytes(format, frame_count) - 8
@@ -59,6 +66,9 @@ fn header(format: Format, frame_count: Size) -> List<u8> {
 }
 
 fn put_format(edit out: List<u8>, format: Format) {
+  claim (old out).is_prefix_of(out)
+    and out.size == old out.size + if is_extensible(format) { 48 } else { 26 }
+
   bits = u16(8 * floats.width_for(format.sample_bytes).bytes)
   extension_bytes: u16 = if is_extensible(format) { 22 } else { 0 }
   out.extend("fmt ")
@@ -129,8 +139,14 @@ fn encode(
   proved require columns.size == format.channel_count and are_columns(columns)
   claim out.size == old out.size + columns[0].size * frame_bytes(format)
 
+  spec float_bytes = floats.width_for(format.sample_bytes).bytes
   for index in 0..columns[0].size {
-    for totals in columns {
+    invariant out.size == old out.size + index * frame_bytes(format)
+
+    spec frame_start = out.size
+    for channel, totals in columns {
+      invariant out.size == frame_start + channel * float_bytes
+
       bits = floats.bits(totals[index], normalizer, rounds, format.sample_bytes)
       match floats.width_for(format.sample_bytes) {
         :single => out.put_le32(u32(bits))
@@ -151,6 +167,17 @@ pub fn Writer.flush(edit self) {
 pub fn Writer.salvage(edit self) {
   claim if succeeds { @counted >= old @counted } else { @counted == old @counted }
 
+  // It cuts off no frame that a header may count, and the new header counts just those it leaves.
+  claim before Disk.truncate_and_reopen(_, size) {
+    size >= file_bytes(old @format, old @synced_count)
+  }
+
+  claim before Writer.count_synced(writer) {
+    any Disk.truncate_and_reopen(_, size) returned :ok(_) {
+      size == file_bytes(old @format, writer.synced_count)
+    }
+  }
+
   // Unlike `resize`, this works after a failed sync. It also syncs what it leaves.
   kept_count = if @has_failed_sync { @synced_count } else { @stored_count }
   match Disk.truncate_and_reopen(@file.handle, file_bytes(@format, kept_count)) {
@@ -163,25 +190,46 @@ pub fn Writer.salvage(edit self) {
 }
 
 fn Writer.store(edit self) {
+  // Frames are only stored by a write that succeeds, of all their bytes, right after the others.
+  claim before io.File.write_at(_, at, data) {
+    at == file_bytes(old @format, old @stored_count)
+      and at + data.size == file_bytes(old @format, old @added_count)
+  }
+
+  claim @stored_count == if succeeds { @added_count } else { old @stored_count }
+  claim if succeeds { io.File.write_at returned _ }
+
   @file.write_at(file_bytes(@format, @stored_count), @unstored)
   @stored_count = @added_count
   @unstored.clear()
 }
 
 fn Writer.count_stored(edit self) {
+  claim @synced_count == old @synced_count or io.File.sync returned _
+  claim before io.File.write_at(_, _, _) { io.File.sync returned _ }
+
   @sync()
   @synced_count = @stored_count
   @count_synced()
 }
 
 fn Writer.count_synced(edit self) {
+  claim before io.File.write_at(_, at, data) {
+    at == 0
+      and data.size == header_bytes(old @format)
+      and stated_bytes(data) == old @synced_count * frame_bytes(old @format)
+  }
+
+  claim if succeeds { io.File.write_at returned _ }
+
   @file.write_at(0, header(@format, @synced_count))
   @sync()
   @counted = @synced_count
 }
 
+// A signal doesn't break it off, and it still works after one.
 fn Writer.sync(edit self) {
-  @file.sync() catch failure {
+  as_cleanup(() => @file.sync()) catch failure {
     @has_failed_sync = true
     fail failure
   }
