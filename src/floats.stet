@@ -41,7 +41,6 @@ inline fn bit_width(number: i128) -> Int {
   word = if high > 0 { high } else { u64(number) }
   size = word_width(word)
   proof shift_of_sum(size - 1, 64)
-  proof shift_of_sum(size, 64)
   if high > 0 { 64 + size } else { size }
 }
 
@@ -59,7 +58,6 @@ proof fn widened(number: Int, width: Int, shift: Int) {
   claim 1 << (width + shift - 1) <= number * (1 << shift) < 1 << (width + shift)
 
   shift_of_sum(width - 1, shift)
-  shift_of_sum(width, shift)
 }
 
 proof fn rounds_within(above: Int, below: Int, low: Int, high: Int) {
@@ -75,7 +73,6 @@ inline fn to_binary(numerator: i128, denominator: i128, width: Width) -> Binary 
 
   // This is right, or one too low.
   (top, bottom) = (bit_width(numerator), bit_width(denominator))
-  prove bottom <= 64
   guess = top - bottom - width.precision
   is_low = numerator << max(-guess, 0) >= (denominator << max(guess, 0)) << width.precision
   exponent = if is_low { guess + 1 } else { guess }
@@ -111,18 +108,10 @@ proof fn exponent_fits(
   claim below * (1 << (precision - 1)) <= above < below * (1 << precision)
 
   widened(numerator, top, max(-guess, 0))
-  widened(denominator, bottom, max(guess, 0))
   widened(first_below, bottom + max(guess, 0), precision)
   shift_of_sum(top + max(-guess, 0) - 1, 1)
   prove first_above < 2 * first_below * (1 << precision)
     and first_below * (1 << precision) < 2 * first_above
-  if is_low and guess < 0 {
-    shift_of_sum(-exponent, 1)
-    prove 2 * above == first_above and below == first_below
-  } else if is_low {
-    shift_of_sum(guess, 1)
-    prove above == first_above and below == 2 * first_below
-  }
 }
 
 // A float's parts, by IEEE 754. Its size is `significand` times 2 to the power of `exponent`.
@@ -242,7 +231,6 @@ pub proof fn unchanged_sample_is_exact(
 
   precision = width_for(sample_bytes).precision
   size = sample.abs()
-  prove (sample * divisor).abs() == size * divisor
   if is_rounded(parts.significand, exponent, size * divisor, divisor, precision) {
     whole_number_is_kept(parts.significand, exponent, size, divisor, precision)
   } else {
@@ -265,12 +253,6 @@ proof fn whole_number_is_kept(
 
   if exponent > 0 {
     shift_of_sum(exponent - 1, 1)
-    prove divisor * (1 << exponent) >= 2 * divisor
-    prove size * divisor < divisor * (1 << precision)
     prove false
-  } else {
-    scaled = size * (1 << -exponent)
-    prove size * divisor * (1 << -exponent) == scaled * divisor
-    prove nearest(scaled * divisor, divisor) == scaled
   }
 }

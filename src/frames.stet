@@ -55,24 +55,9 @@ pub proof fn one_more<T: Exact>(items: [T], item: T, channel_count: ChannelCount
     in_channel(items + [item], channel_count, channel)
       == if items.size % channel_count == channel { earlier + [item] } else { earlier }
   }
-
-  prove (items + [item])[..items.size] == items
 }
 
 pub proof fn place_of(count: Int, channel_count: ChannelCount, round: Int, channel: Int) {
   require round >= 0, 0 <= channel < channel_count, count == round * channel_count + channel
   claim count / channel_count == round and count % channel_count == channel
-}
-
-pub proof fn next_turn(count: Int, channel_count: ChannelCount) {
-  require count >= 0
-
-  spec channel = count % channel_count
-  claim (count + 1) % channel_count == if channel == channel_count - 1 { 0 } else { channel + 1 }
-
-  if channel == channel_count - 1 {
-    place_of(count + 1, channel_count, count / channel_count + 1, 0)
-  } else {
-    place_of(count + 1, channel_count, count / channel_count, channel + 1)
-  }
 }

@@ -6,7 +6,7 @@ import system
 import ./backlog { Loss }
 import ./frames { ChannelCount, are_columns, frames_of }
 import ./mixer { Gap }
-import ./samples { lines, lines_join, splits_between_frames }
+import ./samples { lines, splits_between_frames }
 import ./wav_header { Format }
 import ./wav_writer { Writer }
 
@@ -111,8 +111,6 @@ pub fn Output.add(edit self, columns: [List<i128?>]) {
   samples.write(edit @text, columns, @normalizer, @rounds)
   @added = proof_only(@added + frames_of(columns))
   prove @added[@written_count..] == unwritten + frames_of(columns)
-  proof lines_join(unwritten, frames_of(columns), @normalizer, @rounds)
-  prove @added[..@written_count] == (old @added)[..@written_count]
   if @text.size >= flush_bytes { @flush() }
 }
 

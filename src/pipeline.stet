@@ -6,8 +6,8 @@ import ./backlog { Queued }
 import ./channel { Channel, reading_keeps_account }
 import ./cutter { Chunk, Sample }
 import ./frames {
-  ChannelCount, are_columns, column, columns_come_back, frames_of, in_channel, next_turn, number_of,
-  one_more, place_of,
+  ChannelCount, are_columns, column, columns_come_back, frames_of, in_channel, number_of, one_more,
+  place_of,
 }
 import ./mixer { Gap, are_totals }
 import ./output { Output, OutputLost, has_printed }
@@ -295,9 +295,6 @@ fn Pipeline.cut(edit self, input: Recording, edit chunks: List<Chunk>) {
   chunks.clear()
   for index, fresh in input.fresh {
     invariant @channels.size == @channel_count and chunks.size == if has_more { index } else { 0 }
-    invariant every later in index..@channel_count {
-      identical(@channels[later], (old @channels)[later])
-    }
 
     invariant every done in 0..index {
       @channels[done].has_read((old @channels)[done], input.fresh[done])
@@ -326,7 +323,6 @@ fn Pipeline.settle_oldest(edit self, edit pool: Pool, edit output: Output) {
 
   index = pool.received_count % @channel_count
   @receive(index, edit pool, edit output)
-  proof next_turn(pool.received.size - 1, @channel_count)
   if index == @channel_count - 1 {
     proof totals_line_up(self, pool, output)
     output.add(@totals)

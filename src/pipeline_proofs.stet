@@ -65,7 +65,6 @@ proof fn sending_keeps_step(
 
   place_of(before.sent.size, count, pipeline.round_count() - 1, index)
   one_more(before.sent, queued, count)
-  prove are_in_order(after.sent, pipeline.plan, count)
   prove in_channel(before.sent, count, index).size == pipeline.round_count() - 1
   prove pipeline.channels[index].accounts_for(
     in_channel(before.sent, count, index) + [queued],
@@ -104,10 +103,7 @@ proof fn totals_line_up(pipeline: Pipeline, pool: Pool, output: Output) {
   }
 
   round = (pool.received.size - 1) / count + 1
-  place_of(pool.received.size, count, round, 0)
   prove every channel in pipeline.channels { channel.mixer.answers.size == round }
-  prove every channel in pipeline.channels { channel.mixer.next_start == round * pipeline.plan.hop }
-  prove are_columns(pipeline.totals)
   prove every index in 0..count {
     column(output.added + frames_of(pipeline.totals), index) == pipeline.channels[index].mixer.given
   } by {
@@ -127,7 +123,6 @@ proof fn frames_so_far(pipeline: Pipeline, pool: Pool, output: Output) {
 
   channel = pipeline.channels[pool.received.size % count]
   prove channel.mixer.answers.size == pool.received.size / count
-  prove channel.mixer.given.size == finished
 }
 
 proof fn drained_run_is_complete(pipeline: Pipeline, pool: Pool, output: Output) {
@@ -138,8 +133,4 @@ proof fn drained_run_is_complete(pipeline: Pipeline, pool: Pool, output: Output)
   require pipeline.round_count() == pipeline.plan.chunk_count(pipeline.frame_count())
 
   claim pipeline.is_done(pool, output)
-
-  place_of(pool.sent.size, count, pipeline.round_count(), 0)
-  frames_so_far(pipeline, pool, output)
-  prove output.added.size == pipeline.frame_count()
 }

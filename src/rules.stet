@@ -2,7 +2,7 @@
 import ./backlog { Outcome, Queued }
 import ./cutter { Sample, Span, padded }
 import ./frames { ChannelCount }
-import ./mixer { Gap, are_totals, are_unchanged, is_lost, unfiltered_recording_comes_back }
+import ./mixer { Gap, are_totals, is_lost, unfiltered_recording_comes_back }
 import ./plan { Plan }
 import ./samples { lines, row, shown }
 
@@ -193,8 +193,6 @@ pub proof fn unfiltered_run_prints_the_recording(
 
   answers = answers_of(outcomes)
   answered_chunks_have_no_gaps(gaps, plan, answers, recording.size)
-  prove are_unchanged(plan, recording, answers)
-  prove plan.lead_in() + recording.size <= answers.size * plan.hop or recording.size == 0
   prove every sample in 0..recording.size {
     totals[sample] is some(sum) and sum == recording[sample] * plan.normalizer
   } by {
@@ -203,8 +201,6 @@ pub proof fn unfiltered_run_prints_the_recording(
 
   prove every sample in 0..recording.size {
     shown(totals[sample], plan.normalizer, rounds) == signed_decimal(recording[sample])
-  } by {
-    whole_total_is_shown(recording[sample], totals[sample], plan.normalizer, rounds)
   }
 
   flat_map_same(
@@ -213,11 +209,6 @@ pub proof fn unfiltered_run_prints_the_recording(
     recording,
     sample => signed_decimal(sample) + ['\n'],
   )
-}
-
-proof fn whole_total_is_shown(sample: Int, total: i128?, normalizer: Int, rounds: Bool) {
-  require normalizer != 0, total is some(sum) and sum == sample * normalizer
-  claim shown(total, normalizer, rounds) == signed_decimal(sample)
 }
 
 proof fn answered_chunks_have_no_gaps(gaps: [Gap], plan: Plan, answers: [List<Int>?], count: Int) {

@@ -113,8 +113,6 @@ inline fn write_line(
   claim out == old out + row(frame_at(columns, index), normalizer, rounds) + ['\n']
 
   for channel, totals in columns {
-    invariant out == old out + row(frame_at(columns, index)[..channel], normalizer, rounds)
-
     if channel > 0 { out.push(' ') }
     write_value(edit out, totals[index], normalizer, rounds)
   }
@@ -132,16 +130,6 @@ fn write_value(edit out: Text, total: i128?, normalizer: Int, rounds: Bool) {
     some(:fraction(numerator, denominator)) if rounds => out.add("{round(numerator, denominator)}")
     some(:fraction(numerator, denominator)) => out.add("{numerator}/{denominator}")
   }
-}
-
-pub proof fn lines_join(
-  first: [List<i128?>],
-  second: [List<i128?>],
-  normalizer: Int,
-  rounds: Bool,
-) {
-  claim lines(first + second, normalizer, rounds)
-    == lines(first, normalizer, rounds) + lines(second, normalizer, rounds)
 }
 
 // Lines that are cut after a line ending are cut between two frames, and the endings say which.

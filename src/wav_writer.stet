@@ -141,8 +141,6 @@ fn encode(
 
   spec float_bytes = floats.width_for(format.sample_bytes).bytes
   for index in 0..columns[0].size {
-    invariant out.size == old out.size + index * frame_bytes(format)
-
     spec frame_start = out.size
     for channel, totals in columns {
       invariant out.size == frame_start + channel * float_bytes
