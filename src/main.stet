@@ -161,6 +161,9 @@ fn run(options: Options) -> Ending {
 
   // This comes last, so that any other refusal leaves the file alone.
   if options.out is some(out) and input.sound is some(sound) {
+    // On a disk that ignores case, two new names only show as one file once it exists.
+    if objection_to(out.path(), options) is some(objection) { return complain(:refused, objection) }
+
     file = io.open_to_write(out.path()) catch cause {
       return complain(:refused, "can't create --out: {cause}")
     }

@@ -724,7 +724,16 @@ test "a run that's refused leaves --out alone" with scenarios {
   })
 }
 
-test "so does one that's interrupted before the recording's header, and it says so" with scenarios {
+test "--out is refused if it turns out to be the new list of gaps" with scenarios {
+  with_tool(() => {
+    main_host().edit_disk(disk => disk.ignores_case = true)
+    expect run_command("{triangle} --out OUT --gaps out same", wav(1, 16, [1]))
+      == refusal("--out is the same file as --gaps")
+  })
+}
+
+test "a run that's interrupted before the recording's header says that it left --out alone"
+    with scenarios {
   with_tool(() => {
     write_file("out", "earlier")
     process = start_command("{triangle} --out out same")

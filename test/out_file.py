@@ -68,3 +68,8 @@ for options in ["--out new", "--out new.far --gaps gaps", "--out /dev/stdout > n
     code, messages, files = run(f"--in rec {options}")
     assert (code, messages, floats(files["new"])) == (0, "", [0.25, -0.5]), (options, code, messages)
     assert files["gaps"] == (b"first,last,reason\n" if "--gaps" in options else FILES["gaps"])
+
+# So will a new one beside a new list of gaps, or with the same name in another folder.
+for gaps in ["fresh", "../new"]:
+    code, messages, files = run(f"--in rec --out new --gaps {gaps}")
+    assert (code, messages, floats(files["new"])) == (0, "", [0.25, -0.5]), (gaps, code, messages)
