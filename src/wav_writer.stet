@@ -121,6 +121,7 @@ pub fn Writer.add(edit self, columns: [List<i128?>], normalizer: Int, rounds: Bo
   proved require columns.size == @format.channel_count and are_columns(columns)
   claim @added_count == old @added_count + columns[0].size
   claim if succeeds { @unstored.size < 65536 } else { @counted == old @counted }
+  claim never uses files except [Writer.store, Writer.count_stored]
 
   encode(edit @unstored, columns, normalizer, rounds, @format)
   @added_count += columns[0].size
@@ -156,6 +157,7 @@ fn encode(
 
 pub fn Writer.flush(edit self) {
   claim @counted == if succeeds { @added_count } else { old @counted }
+  claim never uses files except [Writer.store, Writer.count_stored]
 
   @store()
   @count_stored()
