@@ -1,7 +1,9 @@
 # Notes
 
 ## Open questions about the spec
-None.
+- **If `--out` is the file that standard error goes to, where should the refusal's message go?** It
+  would change FILE, which a refused run has to leave alone. So there's no message if FILE has
+  anything in it, as after `2>> FILE`. If it's empty, as after `2> FILE`, the message is written.
 
 ## Rules that must always hold
 1. Chunks start at zero and step by exactly the hop, and no sample of my recording is left out.
@@ -27,8 +29,8 @@ None.
   of that. Without it, fewer windows would overlap the early samples than the rest. Silence also
   fills out the last chunks. Neither is in the output, and gaps are named by the recording's own
   sample numbers.
-- A text recording and the workers' chunks are lines of decimal integers, so that nothing is rounded on
-  the way and a gap can be told from silence.
+- A text recording and the workers' chunks are lines of decimal integers, so that nothing is rounded
+  on the way and a gap can be told from silence.
 - A gap covers all of its chunk, even where the weight is 0, since a filter can move sound there.
   The gaps of neighboring chunks may overlap, and are listed separately, in order.
 - A sample that isn't whole is written as an exact fraction, whose denominator is the size of the
@@ -95,4 +97,6 @@ None.
 - FILE is emptied and written in place, as by `>`, so a link to it sees the new sound.
 - The frames are synced to the disk before the header counts them, after each 16 MB and at the end.
   So after `kill -9` or a power cut, the header may count fewer frames than the file has.
+- FILE is opened after the `--gaps` file. So if FILE can't be created, that list has been emptied.
+- A run that's interrupted before the recording's header has arrived leaves FILE alone, and says so.
 - With `--out`, nothing goes to standard output, so `--gaps` may.
