@@ -98,5 +98,6 @@
 - The frames are synced to the disk before the header counts them, after each 16 MB and at the end.
   So after `kill -9` or a power cut, the header may count fewer frames than the file has.
 - FILE is opened after the `--gaps` file. So if FILE can't be created, that list has been emptied.
-- A run that's interrupted before the recording's header has arrived leaves FILE alone, and says so.
+- A run that's interrupted before it has opened FILE, as while it waits for the recording's header,
+  leaves FILE alone, and says so.
 - With `--out`, nothing goes to standard output, so `--gaps` may.

@@ -123,7 +123,7 @@ fn read_window(options: Options) -> Text {
   options.window else panic("there's a window or a file of one")
 }
 
-fn run(options: Options) -> Ending {
+fn run(options: Options, edit has_begun_wav: Bool) -> Ending {
   if must_stay_silent(options) { return :refused }
   if input_under("/dev/stdout", options) is some(spoiled) {
     return complain(:refused, "standard output is the same file as {spoiled}")
@@ -144,14 +144,7 @@ fn run(options: Options) -> Ending {
   var pool = Pool.start(command, options.workers, plan.length(), options.timeout)
 
   // This may wait for a pipe, so it comes after all that can be refused without it.
-  var input = Recording.open(reader) catch failure {
-    if tasks.is_canceled() and options.out is not none {
-      Log.line("overlap-add: no WAV was begun, so --out is as it was")
-    }
-
-    fail failure
-  }
-
+  var input = Recording.open(reader)
   if options.out is not none and input.sound is none {
     return complain(:refused, "--out needs a WAV recording, and this one is text")
   }
@@ -164,10 +157,12 @@ fn run(options: Options) -> Ending {
     // On a disk that ignores case, two new names only show as one file once it exists.
     if objection_to(out.path(), options) is some(objection) { return complain(:refused, objection) }
 
-    file = io.open_to_write(out.path()) catch cause {
+    // A signal here mustn't leave a new file with no header.
+    file = as_cleanup(() => io.open_to_write(out.path())) catch cause {
       return complain(:refused, "can't create --out: {cause}")
     }
 
+    has_begun_wav = true
     output.write_wav_to(file, sound.format)
   }
 
@@ -183,8 +178,16 @@ fn complain(ending: Ending, message: Str) -> Ending {
 }
 
 fn run_and_report(options: Options) -> Ending {
-  run(options) catch failure {
-    if tasks.is_canceled() { return complain(:cut_short, "interrupted") }
+  var has_begun_wav = false
+  run(options, edit has_begun_wav) catch failure {
+    if tasks.is_canceled() {
+      if options.out is not none and not has_begun_wav {
+        Log.line("overlap-add: no WAV was begun, so --out is as it was")
+      }
+
+      return complain(:cut_short, "interrupted")
+    }
+
     match failure {
       BadWindow(e) => complain(:refused, e.message)
       BadWav(e) => complain(:refused, e.message)

@@ -744,6 +744,17 @@ test "a run that's interrupted before the recording's header says that it left -
   })
 }
 
+test "so does one that's interrupted while it starts its workers" with scenarios {
+  faults = "random_fault(step, 1), random_fault(step, 5), random_fault(step, 7), "
+    + "order(3285973824), dice(553058)"
+  with_tool(() => {
+    write_file("in", wav(2, 16, List.filled_by(12, i => i * i - 20)))
+    found = simulate(replay: faults, () => run_command("{triangle} --in in --out out same"))
+    expect found.exit_code == 143 and found.stderr.contains("--out is as it was")
+    expect read_file_bytes("out") is none
+  })
+}
+
 // Checks that `out` has the stereo recording's frames up to both channels' last gap, and no more.
 fn expect_cut_short(recording: [Int], stderr: Str) {
   found = out_file() else panic("it isn't a WAV")
@@ -793,6 +804,10 @@ test "whatever fails, the header of --out counts only frames that are in the fil
   with_tool(() => {
     write_file("in", wav(2, 16, recording))
     found = simulate(() => run_command("{triangle} --in in --out out same"))
+
+    // A signal can come before the command has begun to listen for it, or touched anything.
+    if found == (CommandResult { exit_code: 143 }) and read_file_bytes("out") is none { return }
+
     is_killed = found.exit_code == 137
     file = out_file() else {
       expect is_killed or found.exit_code == 2 or found.stderr.contains("--out")
