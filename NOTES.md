@@ -1,9 +1,7 @@
 # Notes
 
 ## Open questions about the spec
-- **If `--out` is the file that standard error goes to, where should the refusal's message go?** It
-  would change FILE, which a refused run has to leave alone. So there's no message if FILE has
-  anything in it, as after `2>> FILE`. If it's empty, as after `2> FILE`, the message is written.
+None.
 
 ## Rules that must always hold
 1. Chunks start at zero and step by exactly the hop, and no sample of my recording is left out.
@@ -23,6 +21,8 @@
 9. A channel's samples and gaps depend only on the outcomes of its own chunks, unless the run stops
    early.
 10. The header that `--out` writes never counts a frame that isn't wholly in the file.
+11. Each weight of a named window is less than 1 away from 1,000,000 times its formula.
+12. The same name, length and hop always give the same weights.
 
 ## Other rules
 - The recording gets a lead-in of `length - hop` silent samples, and starts count from the beginning
@@ -78,6 +78,17 @@
   doesn't do to a process that has already ended.
 - Workers share the command's standard error, and whatever they start is killed when they end.
 
+### Named windows
+- A weight is the nearest whole number, wherever those add up to a constant. So a name gives the same
+  results as any accepted file that was made by rounding its formula.
+- Often they don't, and rule 2 would refuse a hop that has to work. Then, among each set of weights
+  that overlap, the fewest are rounded the other way that give the formula's own sum. Those nearest
+  to a half go first, and the earliest of any that tie.
+- That's only done at the hops that have to work. At any other, the nearest whole numbers are accepted
+  or refused as a file of them would be. So `hann` works with `--length 5 --hop 2`, and not with
+  `--length 8 --hop 3`.
+- A letter of any alphabet makes `--window` a name.
+
 ### Reading a WAV
 - A header is broken if it ends before the sound, has no `fmt ` section before the sound or has two,
   has a rate of 0, or has a frame size that doesn't match its channels and bits. So is an RF64 that
@@ -100,4 +111,7 @@
 - FILE is opened after the `--gaps` file. So if FILE can't be created, that list has been emptied.
 - A run that's interrupted before it has opened FILE, as while it waits for the recording's header,
   leaves FILE alone, and says so.
+- If FILE is where standard error goes, the refusal has no message if FILE has anything in it, as
+  after `2>> FILE`, since that would change it. If it's empty, as after `2> FILE`, the message is
+  written.
 - With `--out`, nothing goes to standard output, so `--gaps` may.
