@@ -1,4 +1,4 @@
-// overlap-add --length N --hop N --window WEIGHTS [OPTIONS] PROGRAM [ARGUMENTS...]
+// overlap-add --length N --hop N --window WINDOW [OPTIONS] PROGRAM [ARGUMENTS...]
 import cli
 import exec
 import file_details
@@ -8,6 +8,7 @@ import system
 import tasks
 import ./output { Output, OutputLost }
 import ./pipeline { NeverWorked }
+import ./plan { Weight }
 import ./pool { CannotStart, Interrupted, Pool }
 import ./recording { NotASample, Recording }
 import ./wav_header { BadWav }
@@ -21,8 +22,8 @@ type Timeout = Duration where it > 0s, "has to be above 0s"
 data Options {
   length: Count,           // samples in a chunk
   hop: Count,              // samples from the start of one chunk to the next
-  window: Text?,           // the window's integer weights, such as 0,1,2,1
-  window_file: cli.File?,  // or a file that has them, between commas, spaces or line breaks
+  window: Text?,           // hann, hamming, blackman, or integer weights such as 0,1,2,1
+  window_file: cli.File?,  // or a file of weights, between commas, spaces or line breaks
   workers: Count = 1,      // how many copies of PROGRAM to run
   queue: Count?,           // chunks in a worker's queue (default: 32768 samples' worth, at least 4)
   timeout: Timeout = 60s,  // how long to wait for a worker's next answer
@@ -36,7 +37,7 @@ data Options {
 } where (window is none) != (window_file is none), "give either --window or --window-file"
 
 Options is cli.Cli {
-  window as "--window WEIGHTS", input as "--in FILE", program as "PROGRAM", arguments as "ARGUMENTS"
+  window as "--window WINDOW", input as "--in FILE", program as "PROGRAM", arguments as "ARGUMENTS"
 }
 
 table Ending | code: u8 {
@@ -118,9 +119,10 @@ fn must_stay_silent(options: Options) -> Bool {
     and io.is_same_file(out, "/dev/stderr")
 }
 
-fn read_window(options: Options) -> Text {
-  if options.window_file is some(file) { return io.read_text(file.path()) }
-  options.window else panic("there's a window or a file of one")
+fn read_window(options: Options) -> List<Weight> {
+  if options.window_file is some(file) { return window.parse_weights(io.read_text(file.path())) }
+  typed = options.window else panic("there's a window or a file of one")
+  window.weights_for(typed, options.length)
 }
 
 fn run(options: Options, edit has_begun_wav: Bool) -> Ending {

@@ -86,6 +86,18 @@ test "the window can come from a file" with scenarios {
   })
 }
 
+test "the window can be named, but not in a file" with scenarios {
+  with_tool(() => {
+    expect run_command("--length 4 --hop 2 --window hann --in in smear")
+      == run_command("--length 4 --hop 2 --window 0,500000,1000000,500000 --in in smear")
+    expect run_command("--help").stdout.contains("hann, hamming, blackman")
+
+    write_file("weights", "hann\n")
+    expect run_command("--length 4 --hop 2 --window-file weights same", "1\n2\n")
+      == refusal("weight 1 isn't a 32-bit integer")
+  })
+}
+
 test "a bad window is refused" with scenarios {
   with_tool(() => {
     expect run_command("--length 4 --hop 2 --window 1,2,3,1 same") == refusal(
@@ -99,6 +111,24 @@ test "a bad window is refused" with scenarios {
       == refusal("--length is 3, but the window has 2 weights")
     expect run_command("--length 2 --hop 1 --window 1,0.5 same")
       == refusal("weight 2 isn't a 32-bit integer")
+  })
+}
+
+test "so is a name that isn't one of the three" with scenarios {
+  name = each("hanning", "Hann", "HAMMING", "han", "hann,", "x,1,2,1", "ханн")
+  with_tool(() => {
+    expect run_command("--length 4 --hop 2 --window {name} same", "1\n2\n")
+      == refusal("--window has to be hann, hamming, blackman or a list of weights")
+  })
+}
+
+test "so is a name with too great a length, though weights have no such limit" with scenarios {
+  length = each(1_048_577, 2_097_152, 1 << 31)
+  with_tool(() => {
+    expect run_command("--length {length} --hop 1048576 --window hann same", "1\n2\n")
+      == refusal("--length can't be above 1048576 for a named window")
+    expect run_command("--length {length} --hop 1 --window 1 same")
+      == refusal("--length is {length}, but the window has 1 weight")
   })
 }
 
