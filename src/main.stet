@@ -122,7 +122,7 @@ fn must_stay_silent(options: Options) -> Bool {
 fn read_window(options: Options) -> List<Weight> {
   if options.window_file is some(file) { return window.parse_weights(io.read_text(file.path())) }
   typed = options.window else panic("there's a window or a file of one")
-  window.weights_for(typed, options.length)
+  window.weights_for(typed, options.length, options.hop)
 }
 
 fn run(options: Options, edit has_begun_wav: Bool) -> Ending {

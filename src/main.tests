@@ -98,6 +98,37 @@ test "the window can be named, but not in a file" with scenarios {
   })
 }
 
+test "a named window gives the recording back, though its nearest weights are uneven"
+    with scenarios {
+  window =
+    each("hann --length 15 --hop 5", "hamming --length 9 --hop 3", "blackman --length 64 --hop 8")
+  recording = [5, -7, 2147483647, -2147483648, 0]
+  with_tool(() => {
+    input = each(lines_of(recording).into_bytes(), wav(1, 32, recording))
+    expect run_command("--window {window} --workers 2 same", input)
+      == CommandResult { stdout: lines_of(recording) }
+  })
+}
+
+test "at a hop that doesn't have to work, a name acts as its weights do" with scenarios {
+  (options, name, weights, exit_code) = each(
+    ("--length 4 --hop 2", "blackman", "0,340000,1000000,340000", 2),
+    ("--length 4 --hop 3", "hann", "0,500000,1000000,500000", 2),
+    ("--length 2 --hop 2", "hamming", "80000,1000000", 2),
+    ("--length 2 --hop 3", "hann", "0,1000000", 2),
+    ("--length 1 --hop 1", "hann", "0", 2),
+    ("--length 1 --hop 1", "hamming", "80000", 0),
+    ("--length 2 --hop 1", "blackman", "0,1000000", 0),
+    ("--length 5 --hop 2", "hann", "0,345492,904508,904508,345492", 0),
+  )
+
+  with_tool(() => {
+    found = run_command("{options} --window {name} --in in smear")
+    expect found.exit_code == exit_code
+    expect found == run_command("{options} --window {weights} --in in smear")
+  })
+}
+
 test "a bad window is refused" with scenarios {
   with_tool(() => {
     expect run_command("--length 4 --hop 2 --window 1,2,3,1 same") == refusal(

@@ -24,7 +24,7 @@ pub spec fn strided_sum(weights: [Weight], hop: Int, offset: Int) -> Int {
   weights[offset] + strided_sum(weights, hop, offset + hop)
 }
 
-fn overlap_sum(weights: [Weight], hop: Hop, offset: Size) -> Int {
+pub fn overlap_sum(weights: [Weight], hop: Hop, offset: Size) -> Int {
   claim result == strided_sum(weights, hop, offset)
 
   var sum = 0, at: Int = offset

@@ -8,7 +8,7 @@ const separators = ascii_set(", \t\r\n")
 pub type BadWindow { pub message: Text }
 
 // Returns the weights that `--window` names or lists.
-pub fn weights_for(window: Str, length: Size) -> List<Weight> {
+pub fn weights_for(window: Str, length: Size, hop: Hop) -> List<Weight> {
   begins_with_letter = window.bytes.decode_char(0) is some((first, _)) and unicode.is_letter(first)
   if not begins_with_letter { return parse_weights(window) }
 
@@ -18,7 +18,7 @@ pub fn weights_for(window: Str, length: Size) -> List<Weight> {
 
   allowed_length = Length.of(length)
     else fail BadWindow { message: "--length can't be above {max_length} for a named window" }
-  named_window.weights(name, allowed_length)
+  named_window.weights(name, allowed_length, hop)
 }
 
 pub fn plan_for(take weights: List<Weight>, length: Size, hop: Hop) -> Plan {
