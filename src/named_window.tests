@@ -40,18 +40,27 @@ test "a few weights are rounded the other way if the nearest don't add up to a c
     == [80_000, 187_619, 460_122, 770_000, 972_259, 972_259, 770_000, 460_122, 187_619]
 }
 
+fn expect_accepted_and_close(name: Name, length: Length, hop: Hop) {
+  found = weights(name, length, hop)
+  expect found.size == length and is_accepted(found, hop)
+  for index, weight in found {
+    expect (F64(weight) - formula(name, length, index)).abs() < 1.0 - 1e-8
+  }
+}
+
 test "every hop that has to work does, with each weight less than 1 from its formula" {
   name = each(Name.all)
   for length in List.filled_by(300, i => i + 1) + [1000, 1024, 4096, 4410] {
     for hop in 1..=length {
-      if not has_to_work(name, length, hop) { continue }
-      found = weights(name, length, hop)
-      expect found.size == length and is_accepted(found, hop)
-      for index, weight in found {
-        expect (F64(weight) - formula(name, length, index)).abs() < 1.0 - 1e-8
-      }
+      if has_to_work(name, length, hop) { expect_accepted_and_close(name, length, hop) }
     }
   }
+}
+
+test "so do the longest windows, where the most errors add up" {
+  set_time_limit(120s)
+  (length, hop) = each((1_048_576, 2), (1_048_576, 1024), (1_048_575, 3), (1_048_575, 349_525))
+  expect_accepted_and_close(each(Name.all), length, hop)
 }
 
 test "the weights are the nearest if those are accepted, or if the hop doesn't have to work" {
