@@ -1,7 +1,7 @@
 // The standard windows, which can be asked for by name.
 import math { tau }
 import ./plan { Hop, Weight, overlap_sum }
-import ./rounding { billion, nearest, round_to_total }
+import ./rounding { billion, is_close, nearest, round_to_total }
 
 // A weight is `constant - first × cos x + second × cos 2x`. If the hop divides the length into
 // `min_parts` or more, the cosines cancel out among the weights that overlap.
@@ -23,6 +23,9 @@ fn unrounded_weight(name: Name, length: Length, index: Size) -> Int {
 }
 
 pub fn weights(name: Name, length: Length, hop: Hop) -> List<Weight> uses nothing {
+  claim result.size == length
+  claim every index, weight in result { is_close(weight, unrounded_weight(name, length, index)) }
+
   unrounded = List.filled_by(length, index => unrounded_weight(name, length, index))
   var rounded = unrounded.map(weight => Weight(nearest(weight)))
 

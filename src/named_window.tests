@@ -7,6 +7,19 @@ test "each window follows its formula" {
   expect weights(:blackman, 6, 2) == [0, 130_000, 630_000, 1_000_000, 630_000, 130_000]
 }
 
+// The claims on rounding rely on this. The exact values were worked out to 50 places.
+test "before rounding, a weight is within 2 billionths of its formula" {
+  (name, index, exact) = each(
+    (Name.hann, 1, 8_976),
+    (Name.hann, 262_143, 499_997_752_955_687),
+    (Name.hamming, 400_001, 878_221_697_848_440),
+    (Name.blackman, 333_333, 574_268_164_044_502),
+    (Name.blackman, 1_000_000, 7_854_199_284_506),
+  )
+
+  expect (unrounded_weight(name, 1_048_575, index) - exact).abs() <= 2
+}
+
 // The ticket's formulas, with none of the program's code.
 fn formula(name: Name, length: Int, index: Int) -> F64 {
   x = 6.283185307179586 * F64(index) / F64(length)
