@@ -48,7 +48,6 @@ pub fn round_to_total(numbers: [Int], total: Int) -> List<Int> {
   prove if missing != 0 {
     step * (numbers.sum() - rounded.sum() * billion) <= numbers.size * margin
   } by {
-    prove every i in 0..numbers.size { order.has(i) }
     errors_add_up(numbers, rounded, step)
   }
 
