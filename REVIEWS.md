@@ -73,3 +73,79 @@ and inside the last gap.
   arguments that look like options. Workers that flood their output, or leave a child running.
 - 20 million samples with 200 workers, queues of 1 and 100,000, and chunks of up to 8 million. Each took
   under 6 seconds, and gave the same file.
+
+## 2027-01-07, second review, of dd9a8ae
+This one looked at what the first didn't: the workers' processes, terminals, stalled streams and exact
+rounding. It found four bugs, all rare or small, and none as bad as the three above, which are still
+open. `OA` is as above, and `SMALL` is `overlap-add --length 4 --hop 2 --window 0,1,2,1`.
+
+### Bugs, worst first
+**4. A worker's crash isn't noticed while another program holds its output open, and costs a chunk.**
+- Input: a filter that has handed its output to a program that it didn't start, as a client may to a
+  server that's already running. I staged that by hand:
+
+      seq 1 40 | SMALL sh -c 'echo $$ > pid; while read -r l; do sleep 0.1; echo "$l"; done' &
+      sleep 0.5; sleep 70 > /proc/$(cat pid)/fd/1 &
+      sleep 0.1; kill -9 $(cat pid)
+
+- Right: 1 to 40, with a warning and exit code 0. The process had answered, so by rule 7 in NOTES.md its
+  chunks go to a new one. They do without the `sleep 70`, and the run takes 2 seconds.
+- Seen: after 62 seconds, four `nan`s and exit code 1, with `gap in samples 8 to 11: the worker didn't
+  answer in time`. If the worker isn't killed, the run waits out the timeout at its end, and says
+  wrongly that the worker didn't exit.
+
+**5. A WAV with 20 valid bits in 24 is refused, if its header is plain.**
+- Input: `wav(1, 24, [16, 32, 48, 64])` with byte 34 set to 20, so a sample has 20 bits and takes 3
+  bytes. Python's `wave` reads it. Run `SMALL --in FILE cat`.
+- Right: 16, 32, 48 and 64, as with an extensible header. NOTES.md says that a sample's size is the
+  room that it takes, "so 20 valid bits in 24 are read as 24". If the refusal is wanted, that line is wrong.
+- Seen: it's refused, with `the recording has 20-bit samples`.
+
+**6. At a few lengths, a named weight isn't the nearest whole number, though the nearest ones add up.**
+- Input: `--length 147204 --hop 73602 --window hann`, with `tee` as the filter and a recording of ones.
+- Right: weight 69739 is 993219 and weight 143341 is 6781, counting from 0. Their exact values are
+  993218.50000000024 and 6781.49999999976. A file of the nearest weights is accepted, and README.md and
+  NOTES.md say that the name then gives the same.
+- Seen: 993218 and 6782. Lengths 224026 and 251042 also have two such weights each. The ticket's own
+  rule, of less than 1 away, still holds, so the harm is slight.
+
+**7. `--gaps` can't share a terminal with a recording that's named by `--in`.**
+- Input: at a terminal, `SMALL --in /dev/stdin --gaps /dev/stderr cat`.
+- Right: it runs, since NOTES.md says that `--gaps` may share a terminal.
+- Seen: exit code 2, with `--gaps is one of the inputs`.
+
+### More cases of the bugs above
+- **Bug 1 is in `--gaps` too.** A second run with the same list wiped a running one's row for samples 2
+  to 5. The first went on to leave a well-formed list that had only its later gap.
+- **Bug 2 is in RF64 too.** With 2,000 bytes of sound in `ds64` and 8 in the `data` section's own size,
+  4 of 1,000 frames came out, with exit code 0 and no message.
+
+### For the owner to decide
+Each of these was tried. They're documented or defensible, but could hurt.
+- **A moment in which the filter can't be started can cost the rest of the run.** Each failed start
+  loses a chunk, with no pause before the next. With a filter that exits after each chunk, rebuilding
+  it with `gcc` during a run lost 262 chunks. Moving it away for one second lost 4,547,584 of 4,800,000
+  samples. So can a lack of descriptors: 330 workers under a hard limit of 1,024 started, and then lost
+  chunks. The gaps are all reported. Should it wait and try again, or stop early?
+- **A filter that skips a long stretch costs a whole timeout for each chunk** once its queue is full. One
+  that skips silent chunks took 61 timeouts for one second of silence at 48 kHz, which is an hour by
+  default. Declining a chunk avoids that, but only NOTES.md says how. Should "Writing a filter" say it?
+- **A text recording that ends within a number gets a wrong last sample,** with exit code 0 and no
+  warning. A file that was still being written gave `1146` for `114628`, and none of the later lines.
+  A WAV gets the `short` warning. Should a last line with no ending get one, or a file that has grown?
+- **A second Ctrl-C leaves no last gap, and no message.** If standard error is stalled, as by a pager,
+  the first takes 5 seconds, which invites a second. `--out` then counted 0 of its 143,360 frames. One
+  Ctrl-C did all that it should.
+- **A filter that logs to standard error can lose chunks by it.** It lost one when nothing read that
+  stream for longer than the timeout, and all of them under `stty tostop`.
+
+### Tried, with nothing found
+- 2,000 runs that were stopped at a random moment by SIGINT, SIGTERM or SIGHUP, sent to the command, its
+  group or every process, while workers exited, crashed or hung. The output went to a file, a pipe, a
+  socket, a terminal or a WAV. It always ended with a whole frame, and matched the gaps exactly.
+- `nohup`, a terminal that's closed or paused, suspending the command or its workers, streams that a
+  worker makes non-blocking, and replacing the command's own file during a run.
+- A filter's environment, signals and descriptors, and arguments that are empty or aren't UTF-8. `awk`
+  as a filter at lengths from 4 to 65536, and a worker that leaves a daemon.
+- 20,000 restarts and 1,500 timeouts, with no growth in memory or descriptors. 3,000 workers, a section
+  of 3 GB down a pipe, and standard input that begins partway through a file.
