@@ -637,6 +637,18 @@ test "a WAV that ends early is its whole frames, with a warning" with scenarios 
   })
 }
 
+const more_past =
+  "overlap-add: the WAV has more past its sound's stated size, and that's left out\n"
+
+test "a WAV that goes on past its stated size is filtered that far, and the run says so"
+    with scenarios {
+  rest = each([4, 5, 6, 7, 8, 9].flat_map(sample => le(sample, 2)), le(0, 8), wav(1, 16, [4, 5]))
+  with_tool(() => {
+    expect run_command("{triangle} same", wav(1, 16, [1, 2, 3]) + rest)
+      == CommandResult { exit_code: 2, stdout: "1\n2\n3\n", stderr: more_past }
+  })
+}
+
 test "a WAV that's refused leaves the list of gaps alone" with scenarios {
   with_tool(() => {
     write_file("gaps.csv", "earlier")

@@ -58,6 +58,14 @@ check([*IN, "--out", "out.wav", "grep", "-v", "^@4:2 "], steps, 1, "", "channel 
 assert written()[0::2] == [0.25, 0.5] * 3
 assert written()[1:4:2] == [0.125, 0.125] and all(map(math.isnan, written()[5::2]))
 
+# Only whole sections may follow the stated sound.
+check([*IN, "cat"], wav(1, 16, range(1, 5)) + wav(1, 16, range(5, 13))[44:], 2, "1\n2\n3\n4\n", "past")
+check(["cat"], wav(1, 16, [1, 2, 3]) + wav(1, 16, [4, 5]), 2, "1\n2\n3\n", "past")
+check(["cat"], wav(1, 24, [1, 2, 3]) + b"\0" + section(b"LIST", b"abc") + section(b"id3 ", b"hello")[:-1], 0, "1\n2\n3\n")
+
+silence_follows = wav(2, 16, [sample for i in range(1, 7) for sample in (i, 10 * i)]) + bytes(16)
+check([*IN, "grep", "-v", "^@4:2 "], silence_follows, 2, "1 10\n2 20\n3 nan\n4 nan\n5 nan\n6 nan\n", "past")
+
 # What follows the sound in a pipe is read, so the program that writes it doesn't fail.
 pathlib.Path("tagged.wav").write_bytes(wav(1, 16, [5], after=section(b"LIST", bytes(1 << 20))))
 line = f'set -o pipefail; cat tagged.wav | "$PROGRAM" {" ".join(TRIANGLE)} cat'
