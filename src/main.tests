@@ -901,3 +901,59 @@ test "whatever fails, the header of --out counts only frames that are in the fil
     }
   })
 }
+
+table Name    | text: Str {
+  list        | "LIST"
+  edges       | " ~ ~"
+  sound       | "data"
+  nearly_riff | "RIFX"
+  riff        | "RIFF"
+  rf64        | "RF64"
+  too_low     | "abc\u{1f}"
+  too_high    | "\u{7f}abc"
+  not_ascii   | "aéb"
+  silence     | "\0\0\0\0"
+}
+
+type Sections = List<(Name, Patience)> where it.size <= 3
+type RiffSize = before_sound | after_sound | whole | unknown
+
+test "however a WAV ends, its stated sound comes out as it would alone, and no more goes unnoticed" (
+  sections: Sections,
+  has_padding: Bool,
+  cut: Short,
+  riff_size: RiffSize,
+  channel_count: Few,
+  sample_count: Short,
+  acts: Acts,
+  writes_wav: Bool,
+) with scenarios {
+  set_time_limit(120s)
+  alone = wav(channel_count, 24, interleaved(unlike_channels(channel_count, sample_count + 1)))
+  sound_size = 3 * channel_count * (sample_count + 1)
+  uncut = le(0, if has_padding { sound_size % 2 } else { 0 })
+    + sections.flat_map(((name, size)) => section(name.text, le(-1, size)))
+  ending = uncut[..max(uncut.size - cut, 0)]
+
+  stated = match riff_size {
+    :before_sound => 36
+    :after_sound => 36 + sound_size
+    :whole => 36 + sound_size + ending.size
+    :unknown => 0xffff_ffff
+  }
+
+  with_tool(() => {
+    options = "{triangle} --give-up 0 --gaps gaps.csv {if writes_wav { "--out out" } else { "" }}"
+    command = "{options} {acting(acts, channel_count)}"
+    var expected = run_command(command, alone)
+    files = (read_file("gaps.csv"), read_file_bytes("out"))
+    if not model.is_clean_ending(ending, sound_size) {
+      expected.exit_code = 2
+      expected.stderr += more_past
+    }
+
+    recording = concat(["RIFF", le(stated, 4), alone[8..44 + sound_size], ending])
+    expect run_command(command, recording) == expected
+    expect (read_file("gaps.csv"), read_file_bytes("out")) == files
+  })
+}

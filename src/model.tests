@@ -136,3 +136,17 @@ pub fn given_up_channels(
 
   result
 }
+
+// Whether these bytes may end a WAV, if they follow a section of this size.
+pub fn is_clean_ending(bytes: [u8], size_before: Int) -> Bool {
+  rest = bytes[min(size_before % 2, bytes.size)..]
+  if rest.is_empty() { return true }
+
+  size = Int(rest.le32(4) else return false)
+  name = rest[..4]
+  name.all(byte => 32 <= byte <= 126)
+    and name != "RIFF".bytes
+    and name != "RF64".bytes
+    and 8 + size <= rest.size
+    and is_clean_ending(rest[8 + size..], size)
+}
