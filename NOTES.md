@@ -94,8 +94,9 @@ None.
   has a rate of 0, or has a frame size that doesn't match its channels and bits. So is an RF64 that
   doesn't begin with `ds64`. A wrong RIFF size or byte rate does no harm, and is let through.
 - A sample's size is the room that it takes. So 20 valid bits in 24 are read as 24.
-- The sections after the sound are read too, up to the RIFF size, so that a program that writes to
-  the pipe can finish.
+- What follows the sound is read once the sound has been written, so a run that stops early says
+  nothing of it. A run waits for a pipe to close, unless it finds something that isn't a section. In
+  an RF64, those sections' sizes may be in `ds64` too.
 - A WAV whose sound ends before its first whole frame is an empty recording, with the `short` warning.
 - With several channels, an answer's label needs its channel, and with one it can't have one.
 - The `--gaps` file is created once the recording's first bytes, or its header, have been read, since

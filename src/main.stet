@@ -165,12 +165,13 @@ fn run(options: Options, edit has_begun_wav: Bool) -> Ending {
     }
 
     has_begun_wav = true
-    output.write_wav_to(file, sound.format)
+    output.write_wav_to(file, sound.header.format)
   }
 
   queue = options.queue else default_queue(options.length)
   max_in_flight = options.workers * queue
   pipeline.run(plan, edit input, edit pool, edit output, max_in_flight, options.give_up)
+  input.finish()
   if output.has_gaps { :has_gaps } else { :complete }
 }
 

@@ -629,10 +629,13 @@ test "a WAV that ends early is its whole frames, with a warning" with scenarios 
     header = riff(concat([section("fmt ", plain_fields(2, 16)), "data", le(stated, 4)]))
     found = run_command("{triangle} same", header + sound)
     frames = List.filled_by(min(size, stated) / 4, i => "{2 * i} {2 * i + 1}\n")
-    expect found.exit_code == 0 and found.stdout == frames.join("")
+    expect found.exit_code == if size > stated { 2 } else { 0 }
+    expect found.stdout == frames.join("")
 
     is_short = (size < stated and stated != 0xffff_ffff) or min(size, stated) % 4 != 0
-    expect found.stderr.lines().map(line => line.contains("short"))
+    warnings = found.stderr.strip_suffix(if size > stated { more_past } else { "" })
+      else panic("it didn't say that there's more")
+    expect warnings.lines().map(line => line.contains("short"))
       == if is_short { [true] } else { [] }
   })
 }
@@ -646,6 +649,26 @@ test "a WAV that goes on past its stated size is filtered that far, and the run 
   with_tool(() => {
     expect run_command("{triangle} same", wav(1, 16, [1, 2, 3]) + rest)
       == CommandResult { exit_code: 2, stdout: "1\n2\n3\n", stderr: more_past }
+  })
+}
+
+test "the sound is written without waiting to see what follows it" with scenarios {
+  with_tool(() => {
+    process = start_command("{triangle} same")
+    process.type_bytes(wav(1, 16, [1, 2, 3]))
+    expect process.wait_for_exit(1h) is none and process.stdout() == "1\n2\n3\n"
+    process.type_text("x")
+    process.close_input()
+    expect process.wait_for_exit(1s) == 2 and process.stderr() == more_past
+  })
+}
+
+test "a failed write still exits with 3 if there's more past the sound" with scenarios {
+  with_tool(() => {
+    write_file("in", wav(1, 16, [1, 2, 3]) + le(0, 8))
+    process = start_command("{triangle} --in in same")
+    process.close_output()
+    expect process.wait_for_exit(1m) == 3
   })
 }
 

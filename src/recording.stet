@@ -19,7 +19,8 @@ pub type Recording {
   has_ended: Bool = false,
   pub readonly fresh: List<List<Sample>>,  // each channel's samples from the latest `read`
 }
-  claim @fresh.size == @channel_count and @channel_count == (@sound?.format.channel_count else 1)
+  claim @fresh.size == @channel_count
+    and @channel_count == (@sound?.header.format.channel_count else 1)
 
 // Waits for enough of the input to tell what it is, and for the header if it's a WAV.
 pub fn Recording.open(take input: io.Reader) -> Recording {
@@ -29,7 +30,7 @@ pub fn Recording.open(take input: io.Reader) -> Recording {
     none
   }
 
-  channel_count = sound?.format.channel_count else 1
+  channel_count = sound?.header.format.channel_count else 1
   Recording { channel_count, sound, input, fresh: List.filled(channel_count, List<Sample>()) }
 }
 
@@ -51,6 +52,11 @@ pub fn Recording.read(edit self, count: Size) {
 
   @frame_count += @fresh[0].size
   @has_ended = @fresh[0].size < count
+}
+
+// Call this once every frame has been read and written. It fails if the input has more than those.
+pub fn Recording.finish(edit self) {
+  if @sound is some(sound) { sound.finish(edit @input) }
 }
 
 fn read_lines(edit input: io.Reader, edit fresh: List<Sample>, count: Size, lines_before: Size) {

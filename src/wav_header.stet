@@ -1,4 +1,4 @@
-// Reads what comes before a WAV's sound, and refuses a sound that isn't made of integers.
+// Reads the sections around a WAV's sound, and refuses a sound that isn't made of integers.
 import io
 import ./frames { ChannelCount }
 
@@ -13,8 +13,8 @@ pub data Format {
 
 pub data Header {
   format: Format,
-  sound_bytes: u64?,  // none for up to the end of the input
-  end: i128,          // where the RIFF size says that the last section ends
+  sound_bytes: u64?,               // none for up to the end of the input
+  long_sizes: Map<List<u8>, u64>,  // an RF64's, by the sections' names
 }
 
 pub type BadWav { pub message: Text }
@@ -41,13 +41,11 @@ pub fn is_next(edit input: io.Reader) -> Bool {
 
 // Reads up to the first byte of the sound.
 pub fn parse(edit input: io.Reader) -> Header {
-  began = input.position()
   top = next_bytes(edit input, 12)
   if top[8..] != "WAVE".bytes { fail unsupported("the RIFF type '{top[8..].utf8_lossy()}'") }
 
   is_rf64 = top.starts_with("RF64")
   long_sizes = if is_rf64 { read_long_sizes(edit input) } else { Map<List<u8>, u64>() }
-  end = i128(began) + 8 + size_of(top, long_sizes)
 
   var found: Format? = none
   loop {
@@ -59,7 +57,7 @@ pub fn parse(edit input: io.Reader) -> Header {
       return Header {
         format,
         sound_bytes: if size == no_size and not is_rf64 { none } else { size },
-        end,
+        long_sizes,
       }
     }
 
@@ -71,6 +69,28 @@ pub fn parse(edit input: io.Reader) -> Header {
 
     skip_to(edit input, section_end)
   }
+}
+
+// Reads on from the end of the stated sound, for as long as there are whole sections. Returns
+// whether they reach the end of the input.
+pub fn Header.skip_last_sections(self, edit input: io.Reader) -> Bool {
+  var size = @sound_bytes else return true
+  loop {
+    // The input may end with or without a last byte of padding.
+    padding = Int(size % 2)
+    if input.fill(padding + 1) <= padding { return true }
+    input.skip(padding)
+
+    if input.fill(8) < 8 or not is_section_name(input.buffered()[..4]) { return false }
+    size = size_of(input.buffered(), @long_sizes)
+    end = Size.of(i128(input.position()) + 8 + size) else return false
+    if not input.seek(end) { return false }
+  }
+}
+
+// RIFF and RF64 begin another WAV.
+fn is_section_name(name: [u8]) -> Bool {
+  name.all(byte => byte is ' '..='~') and name != "RIFF".bytes and name != "RF64".bytes
 }
 
 // Reads an RF64's first section, which has the sizes that may not fit in 32 bits, by their names.
@@ -90,7 +110,6 @@ fn read_long_sizes(edit input: io.Reader) -> Map<List<u8>, u64> {
     sizes[copy entry[..4]] = entry.load_le64(4)
   }
 
-  sizes[copy "RF64".bytes] = fields.load_le64(0)
   sizes[copy "data".bytes] = fields.load_le64(8)
   skip_to(edit input, section_end)
   sizes

@@ -40,7 +40,7 @@ test "integers are taken, with a plain or an extensible header" {
   channel_count = each(1, 2, 64)
   format = Format { channel_count, rate: 48000, sample_bytes: bits / 8 }
   expect parsed(with_fields(plain_fields(channel_count, bits)))
-    == (Header { format, sound_bytes: 4, end: 48 }, copy "abcd".bytes)
+    == (Header { format, sound_bytes: 4, long_sizes: Map() }, copy "abcd".bytes)
   expect parsed(with_fields(plain_fields(channel_count, bits) + le(0, 2))).0.format == format
   expect parsed(with_fields(extensible_fields(channel_count, bits, speakers: 0x33))).0.format
     == Format { ..format, speakers: 0x33 }
@@ -64,7 +64,40 @@ test "an RF64's sizes are in its ds64 section" {
   size = each(2, 0xffff_ffff, 1 << 33)
   (header, rest) =
     parsed(rf64(size, concat(["note", le(3, 8)]), concat([mono(), "note", le(-1, 4), "xyz "])))
-  expect header.sound_bytes == u64(size) and header.end == (1 << 40) + 8 and rest == "ab".bytes
+  expect header.sound_bytes == u64(size) and rest == "ab".bytes
+}
+
+// Whether only whole sections follow the two bytes of sound.
+fn ends_cleanly(bytes: [u8]) -> Bool {
+  var input = reader_of(bytes)
+  header = parse(edit input)
+  _ = next_bytes(edit input, 2)
+  header.skip_last_sections(edit input)
+}
+
+test "the sections after the sound have to be whole, but for the last byte of padding" {
+  whole =
+    concat([wav(1, 16, [1]), section("LIST", "abc"), section("    ", ""), section("id3 ", "a")])
+  expect List.filled_by(whole.size - 45, i => 46 + i).filter(size => ends_cleanly(whole[..size]))
+    == [46, 57, 58, 66, 75, 76]
+  expect not ends_cleanly(whole + le(0, 1))
+}
+
+test "their names are printable, and don't begin another WAV" {
+  whole = wav(1, 16, [1]) + section("LIST", "")
+  for at in 46..50 {
+    for byte in 0..256 {
+      expect ends_cleanly(patched(whole, at, le(byte, 1))) == (32 <= byte < 127)
+    }
+  }
+
+  expect not ends_cleanly(patched(whole, 46, each("RIFF", "RF64")))
+}
+
+test "in an RF64 their sizes may be in ds64" {
+  size = each(2, 3, 4, 1 << 40, -1)
+  start = rf64(2, concat(["note", le(size, 8)]), mono())
+  expect ends_cleanly(concat([start, "note", le(-1, 4), "xyz"])) == (size == 3)
 }
 
 test "any other sound is refused, with what was found" {

@@ -1,34 +1,33 @@
 // Reads the frames that follow a WAV's header.
 import io
 import ./cutter { Sample }
-import ./wav_header { Format, Header, SampleBytes }
+import ./wav_header { BadWav, Format, Header, SampleBytes }
 
 pub type Sound {
-  pub readonly format: Format,
+  pub readonly header: Header,
   unread_bytes: u64?,  // of its stated size, or none if it goes up to the end of the input
-  end: i128,
 }
 
-pub fn Sound.new(header: Header) -> Sound {
-  Sound { format: header.format, unread_bytes: header.sound_bytes, end: header.end }
+pub fn Sound.new(take header: Header) -> Sound {
+  Sound { unread_bytes: header.sound_bytes, header }
 }
 
 // Puts the next `count` frames in the channels' empty lists. If there are fewer, the sound has
 // ended.
 pub fn Sound.read(edit self, edit input: io.Reader, edit columns: [List<Sample>], count: Size) {
-  require columns.size == @format.channel_count
+  require columns.size == @header.format.channel_count
   proved require every column in columns { column.is_empty() }
   claim if succeeds {
     every column in columns { column.size == columns[0].size }
   }
 
-  frame_bytes = @format.channel_count * @format.sample_bytes
+  frame_bytes = @header.format.channel_count * @header.format.sample_bytes
   var wanted = count * frame_bytes
   if @unread_bytes is some(unread) { wanted = Int(min(u64(wanted), unread)) }
 
   size = min(input.fill(wanted), wanted)
   for channel, edit column in columns {
-    decode(edit column, input.buffered(), size / frame_bytes, channel, @format)
+    decode(edit column, input.buffered(), size / frame_bytes, channel, @header.format)
   }
 
   input.skip(size)
@@ -40,9 +39,13 @@ pub fn Sound.read(edit self, edit input: io.Reader, edit columns: [List<Sample>]
   } else if size % frame_bytes != 0 {
     Log.line("overlap-add: the WAV is short: its sound ends within a frame")
   }
+}
 
-  // A program that's still writing the later sections to a pipe would fail if they went unread.
-  if Size.of(@end) is some(end) and end > input.position() { _ = input.seek(end) }
+// Once the sound has been read, fails if anything but whole sections follows its stated size.
+pub fn Sound.finish(self, edit input: io.Reader) {
+  if @unread_bytes == 0 and not @header.skip_last_sections(edit input) {
+    fail BadWav { message: "the WAV has more past its sound's stated size, and that's left out" }
+  }
 }
 
 // The two's complement number in these bytes, which have the lowest first.
