@@ -177,13 +177,10 @@ test "so are a bad option, a missing file and a missing program" with scenarios 
   })
 }
 
-test "a bad sample stops the run, and the chunks on their way become a gap" with scenarios {
+test "a bad line ends the recording, and the lines before it are written" with scenarios {
   with_tool(() => {
-    expect run_command("{triangle} same", "1\n2\n3\n4\n\n6\n") == CommandResult {
-      exit_code: 2,
-      stderr: "overlap-add: gap in samples 0 to 3: the run stopped early\n"
-        + "overlap-add: line 5 isn't a 32-bit integer\n",
-    }
+    expect run_command("{triangle} same", "1\n2\n3\n4\n\n6\n")
+      == CommandResult { ..refusal("line 5 isn't a 32-bit integer"), stdout: "1\n2\n3\n4\n" }
   })
 }
 

@@ -24,15 +24,18 @@ cmp in out
 expect_exit 0 --workers 2 sed -e ''
 cmp in out
 
-# A run that stops early has a last gap, which begins just where the output ends.
-{ seq 1 100000; echo x; } > in
-expect_exit 2 cat
-written=$(($(wc -l < out)))
-[ "$written" -gt 0 ]
-seq 1 "$written" | cmp - out
-diff - err <<END
-overlap-add: gap in samples $written to 99999: the run stopped early
-overlap-add: line 100001 isn't a 32-bit integer
+# The lines before a bad one are the recording, and its lost chunks have their usual gaps.
+{ seq 1 100000; echo x; echo 9; } > in
+expect_exit 2 --workers 4 cat
+seq 1 100000 | cmp - out
+echo "overlap-add: line 100001 isn't a 32-bit integer" | diff - err
+
+{ seq 1 7; echo; } > in
+expect_exit 2 grep -v '^@4 '
+[ "$(echo $(cat out))" = '1 2 nan nan nan nan 7' ]
+diff - err <<'END'
+overlap-add: gap in samples 2 to 5: the worker skipped the chunk
+overlap-add: line 8 isn't a 32-bit integer
 END
 
 # A filter may exit after each chunk.
