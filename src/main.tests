@@ -977,3 +977,46 @@ test "however a WAV ends, its stated sound comes out as it would alone, and no m
     expect (read_file("gaps.csv"), read_file_bytes("out")) == files
   })
 }
+
+type BadLine = word | blank | fraction | too_great | not_utf8 | overlong
+
+fn BadLine.bytes(self) -> List<u8> {
+  match self {
+    :word => copy "x".bytes
+    :blank => []
+    :fraction => copy "1.5".bytes
+    :too_great => copy "2147483648".bytes
+    :not_utf8 => [0xff]
+    :overlong => "7".pad_start(4096).into_bytes()
+  }
+}
+
+test "wherever a bad line comes, the lines before it come out as they would alone" (
+  drawn: Drawn,
+  bad_line: BadLine,
+  is_last: Bool,
+  acts: Acts,
+  give_up: Patience,
+  workers: Few,
+  queue: Few,
+) with scenarios {
+  set_time_limit(120s)
+  alone = lines_of(drawn.map(sample => Int(sample)))
+  with_tool(() => {
+    options = "{triangle} --workers {workers} --queue {queue} --give-up {give_up} --gaps gaps.csv"
+    command = "{options} {acting(acts, 1)}"
+    expected = run_command(command, alone)
+    list = read_file("gaps.csv")
+
+    found =
+      run_command(command, concat([alone, bad_line.bytes(), if is_last { "\n" } else { "\n8\n" }]))
+    expect found.exit_code == 2 and found.stdout == expected.stdout
+    expect read_file("gaps.csv") == list
+
+    // Only a run that gives up may not get as far as the line.
+    mention = "line {drawn.size + 1} "
+    expect found.stderr.contains(mention) or expected.stderr.ends_with(never_worked(give_up))
+    expect found.stderr.lines().filter(line => not line.contains(mention) and not is_warning(line))
+      == expected.stderr.lines().filter(line => not is_warning(line))
+  })
+}
