@@ -23,6 +23,8 @@ None.
 10. The header that `--out` writes never counts a frame that isn't wholly in the file.
 11. Each weight of a named window is less than 1 away from 1,000,000 times its formula.
 12. The same name, length and hop always give the same weights.
+13. When a bad line or a WAV's leftover bytes end my recording, all before them comes out as it would
+    alone, and the exit code isn't 0 or 1.
 
 ## Other rules
 - The recording gets a lead-in of `length - hop` silent samples, and starts count from the beginning
@@ -35,9 +37,9 @@ None.
   The gaps of neighboring chunks may overlap, and are listed separately, in order.
 - A sample that isn't whole is written as an exact fraction, whose denominator is the size of the
   constant. It isn't reduced.
-- If a run stops early, for a bad sample, a failed write, a signal or `--give-up`, all that was sent
-  and not yet written is reported as one last gap in each channel, all with the same range. The
-  output has no `nan`s for it, and just ends, with a whole frame.
+- If a run stops early, for a failed read or write, a signal or `--give-up`, all that was sent and
+  not yet written is reported as one last gap in each channel, all with the same range. The output
+  has no `nan`s for it, and just ends, with a whole frame.
 - Only a write that a disk or a terminal takes in part can leave more: under 4,096 bytes of the last
   gap's first samples, perhaps ending in `1146` for `114628`. That's left as it is, since other
   programs may be writing to the file too. The gap is what counts.
@@ -55,7 +57,9 @@ None.
 - `--gaps` is refused if it's the file or pipe of the recording, the window or the output, even by
   `<`, `>` or `|`. It may share a terminal. If it's where standard error goes, its rows appear among
   the messages.
-- A blank line in a text recording is refused, and so is one of over 4,096 bytes with its ending.
+- A blank line in a text recording is bad, and so is one of over 4,096 bytes with its ending. Nothing
+  after a bad line is read. Its message follows the output, and is given even if the run stops early
+  once it has reached the line.
 - A recording in a file is read up to the size that it had at the start. If it's found to have become
   shorter, the run stops early.
 - An answer with the right label and anything else wrong makes that chunk a gap, and the worker

@@ -10,7 +10,7 @@ import ./output { Output, OutputLost }
 import ./pipeline { NeverWorked }
 import ./plan { Weight }
 import ./pool { CannotStart, Interrupted, Pool }
-import ./recording { NotASample, Recording }
+import ./recording { BadLine, Recording }
 import ./wav_header { BadWav }
 import ./window { BadWindow }
 
@@ -170,13 +170,26 @@ fn run(options: Options, edit has_begun_wav: Bool) -> Ending {
 
   queue = options.queue else default_queue(options.length)
   max_in_flight = options.workers * queue
-  pipeline.run(plan, edit input, edit pool, edit output, max_in_flight, options.give_up)
+  pipeline.run(
+    plan,
+    edit input,
+    edit pool,
+    edit output,
+    max_in_flight,
+    options.give_up,
+  ) catch failure {
+    if input.bad_line is some(bad) { say(bad.message) }
+    fail failure
+  }
+
   input.finish()
   if output.has_gaps { :has_gaps } else { :complete }
 }
 
+fn say(message: Str) { Log.line("overlap-add: {system.unquoted_line(message)}") }
+
 fn complain(ending: Ending, message: Str) -> Ending {
-  Log.line("overlap-add: {system.unquoted_line(message)}")
+  say(message)
   ending
 }
 
@@ -193,9 +206,9 @@ fn run_and_report(options: Options) -> Ending {
 
     match failure {
       BadWindow(e) => complain(:refused, e.message)
+      BadLine(e) => complain(:refused, e.message)
       BadWav(e) => complain(:refused, e.message)
       CannotStart(e) => complain(:refused, "can't start {options.program.text()}: {e.reason}")
-      NotASample(e) => complain(:refused, "line {e.line_number} isn't a 32-bit integer")
       NeverWorked(_) => complain(
         :refused,
         "the filter never worked, so the run stopped (--give-up {options.give_up})",

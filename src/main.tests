@@ -184,6 +184,17 @@ test "a bad line ends the recording, and the lines before it are written" with s
   })
 }
 
+test "if they can't be, the line is still named, and the exit code is 3" with scenarios {
+  with_tool(() => {
+    write_file("in", "1\n2\nx\n")
+    process = start_command("{triangle} --in in same")
+    process.close_output()
+    expect process.wait_for_exit(1m) == 3
+    expect process.stderr().contains("gap in samples 0 to 1: the run stopped early\n")
+    expect process.stderr().contains("line 3 isn't a 32-bit integer")
+  })
+}
+
 test "a line that's too long for a sample is refused without waiting for its end" with scenarios {
   with_tool(() => {
     expect run_command("{triangle} same", "{"7".pad_start(4095)}\n")
@@ -227,7 +238,7 @@ fn long_recording() -> List<Int> { List.filled_by(8000, i => 1_000_000_000 + i) 
 
 fn flat_window(length: Int, hop: Int) -> Text { window_options(List.filled(length, 1), hop) }
 
-type Stop = bad_sample | signal | closed_output
+type Stop = signal | closed_output
 
 test "if some output has been written, the last gap begins just where it ends" with scenarios {
   stop = each(Stop.all)
@@ -238,7 +249,6 @@ test "if some output has been written, the last gap begins just where it ends" w
     _ = tasks.sleep(5s)
 
     match stop {
-      :bad_sample => process.type_text("x\n")
       :signal => process.signal(:term)
       :closed_output => {
         process.close_output()
@@ -247,7 +257,6 @@ test "if some output has been written, the last gap begins just where it ends" w
     }
 
     expect process.wait_for_exit(1m) == match stop {
-      :bad_sample => 2
       :signal => 143
       :closed_output => 3
     }
@@ -421,17 +430,17 @@ test "a run gives up just when the workers break down on all of its first chunks
 test "a worker that doesn't read holds back the stream" with scenarios {
   with_tool(() => {
     process = start_command("--length 1 --hop 1 --window 1 --workers 2 --queue 3 stuck")
-    process.type_text("1\n2\n3\n4\n5\n6\n7\n8\nbad\n")
+    process.type_text("1\n".repeat(20))
 
-    // Six chunks fill the queues, so the bad line isn't reached until two of them have timed out.
+    // The last gap shows how much was read: six chunks in the queues, one that has timed out and
+    // one that waits for room.
     _ = tasks.sleep(100s)
-    expect process.exit_code() is none
-    expect process.wait_for_exit(30s) == 2
+    process.signal(:term)
+    expect process.wait_for_exit(1s) == 143
     expect process.stderr() == """
       overlap-add: gap in samples 0 to 0: the worker didn't answer in time
-      overlap-add: gap in samples 1 to 1: the worker didn't answer in time
       overlap-add: gap in samples 0 to 7: the run stopped early
-      overlap-add: line 9 isn't a 32-bit integer
+      overlap-add: interrupted
 
       """
   })
@@ -557,19 +566,22 @@ test "wherever the disk fills up, the list has whole rows, and the run says if i
     with scenarios {
   set_time_limit(120s)
   room = each(0..=136)
-  has_bad_sample = each(false, true)
+  (last_line, is_stopped, exit_code) = each(("", false, 1), ("x\n", false, 2), ("", true, 143))
   with_tool(() => {
     main_host().edit_disk(disk => disk.free_bytes = room)
-    found = run_command(listing_gaps, "1\n".repeat(15) + if has_bad_sample { "x\n" } else { "" })
+    process = start_command(listing_gaps)
+    process.type_text("1\n".repeat(15) + last_line)
+    if not is_stopped { process.close_input() }
+    if process.wait_for_exit(5s) is none { process.signal(:term) }
+
+    // The header and the two lost chunks' rows take 109 bytes.
+    expect process.wait_for_exit(1s) == if room < 109 { 3 } else { exit_code }
     list = read_file("gaps.csv") else ""
-    reported = list_of_gaps(found.stderr)
+    reported = list_of_gaps(process.stderr())
 
     expect list.is_empty() or list.ends_with("\n")
     expect list.lines().all(row => reported.lines().has(row))
-    expect found.stderr.contains("is incomplete: \"gaps.csv\"") == (list != reported)
-
-    // The header and the two lost chunks' rows take 109 bytes.
-    expect found.exit_code == if room < 109 { 3 } else if has_bad_sample { 2 } else { 1 }
+    expect process.stderr().contains("is incomplete: \"gaps.csv\"") == (list != reported)
   })
 }
 
@@ -978,9 +990,9 @@ test "however a WAV ends, its stated sound comes out as it would alone, and no m
   })
 }
 
-type BadLine = word | blank | fraction | too_great | not_utf8 | overlong
+type Flaw = word | blank | fraction | too_great | not_utf8 | overlong
 
-fn BadLine.bytes(self) -> List<u8> {
+fn Flaw.bytes(self) -> List<u8> {
   match self {
     :word => copy "x".bytes
     :blank => []
@@ -993,7 +1005,7 @@ fn BadLine.bytes(self) -> List<u8> {
 
 test "wherever a bad line comes, the lines before it come out as they would alone" (
   drawn: Drawn,
-  bad_line: BadLine,
+  bad_line: Flaw,
   is_last: Bool,
   acts: Acts,
   give_up: Patience,

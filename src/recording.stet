@@ -9,7 +9,7 @@ import ./wav_sound { Sound }
 // Far more than a sample needs, so that a binary file is refused before it fills the memory.
 const max_line_bytes = 4096
 
-pub type NotASample { pub line_number: Int }
+pub type BadLine { pub message: Text }
 
 pub type Recording {
   pub readonly channel_count: ChannelCount,
@@ -17,6 +17,7 @@ pub type Recording {
   input: io.Reader,
   frame_count: Size = 0,
   has_ended: Bool = false,
+  pub readonly bad_line: BadLine? = none,  // the one that ended a text recording
   pub readonly fresh: List<List<Sample>>,  // each channel's samples from the latest `read`
 }
   claim @fresh.size == @channel_count
@@ -34,7 +35,8 @@ pub fn Recording.open(take input: io.Reader) -> Recording {
   Recording { channel_count, sound, input, fresh: List.filled(channel_count, List<Sample>()) }
 }
 
-// Puts the next `count` frames in `fresh`, or as many as are left.
+// Puts the next `count` frames in `fresh`, or as many as are left. A bad line ends the recording,
+// and is left for `finish` to report.
 pub fn Recording.read(edit self, count: Size) {
   claim @channel_count == old @channel_count
   claim if succeeds {
@@ -47,7 +49,9 @@ pub fn Recording.read(edit self, count: Size) {
   if edit @sound is some(sound) {
     sound.read(edit @input, edit @fresh, count)
   } else {
-    read_lines(edit @input, edit @fresh[0], count, @frame_count)
+    read_lines(edit @input, edit @fresh[0], count, @frame_count) catch BadLine(bad) {
+      @bad_line = bad
+    }
   }
 
   @frame_count += @fresh[0].size
@@ -56,12 +60,22 @@ pub fn Recording.read(edit self, count: Size) {
 
 // Call this once every frame has been read and written. It fails if the input has more than those.
 pub fn Recording.finish(edit self) {
+  if @bad_line is some(bad) { fail bad }
   if @sound is some(sound) { sound.finish(edit @input) }
 }
 
 fn read_lines(edit input: io.Reader, edit fresh: List<Sample>, count: Size, lines_before: Size) {
-  while fresh.size < count and input.read_line(max_line_bytes) is some(line) {
+  while fresh.size < count and next_line(edit input) is some(line) {
     line_number = lines_before + fresh.size + 1
-    fresh.push(samples.parse(line) else fail NotASample { line_number })
+    sample = samples.parse(line)
+      else fail BadLine { message: "line {line_number} isn't a 32-bit integer" }
+    fresh.push(sample)
+  }
+}
+
+fn next_line(edit input: io.Reader) -> List<u8>? {
+  input.read_line(max_line_bytes) catch failure {
+    if failure.reason is :too_large { fail BadLine { message: "{failure}" } }
+    fail failure
   }
 }

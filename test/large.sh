@@ -34,13 +34,13 @@ seq 1 5000000 > in
 timeout 60 "$PROGRAM" --length 1 --hop 1 --window 1 --in in sed p > out 2> err
 cmp in out
 
-# What's held doesn't grow with the recording. A bad sample ends each run, so its last gap is all
-# that had been read and not yet written. That's at most the queues and 64 KB of output.
+# What's held doesn't grow with the recording. A signal ends each run, so its last gap is all that
+# had been read and not yet written. That's at most the queues and 64 KB of output.
+mkfifo pipe
 for count in 300000 3000000; do
-  code=0
-  { seq 1 $count; echo x; } \
-    | "$PROGRAM" --length 1024 --hop 512 --window-file window --workers 2 cat > out 2> err || code=$?
-  [ "$code" = 2 ]
-  held=$((count - $(wc -l < out)))
+  "$PROGRAM" --length 1024 --hop 512 --window-file window --workers 2 cat < pipe > out 2> err &
+  { seq 1 $count; kill $!; wait $! || true; } > pipe
+  last=$(sed -n 's/.* to \([0-9]*\): the run stopped early/\1/p' err)
+  held=$((${last:?} + 1 - $(wc -l < out)))
   if [ "$held" -gt 50000 ]; then echo "$held of $count samples were held"; exit 1; fi
 done
