@@ -71,13 +71,14 @@ test "a worker that never ends its line is replaced" {
   expect outcomes(1, 2) == [:lost(:endless_line), :answered([1, 1])]
 }
 
-test "chunks are lost one by one while a worker can't be restarted" {
+test "no chunk is lost because a worker can't be restarted for a while" {
   next_worker([:read_to_end], code: 1)
-  Exec.register("filter", Script { runnable: false })
-  expect outcomes(1, 3) == [:lost(:exited(1)), :lost(:not_started), :lost(:not_started)]
+  for _ in 0..3 { Exec.register_once("filter", Script { runnable: false }) }
+  next_worker([:read_to_end, :stdout("@1 1 1\n@2 2 2\n")])
+  expect outcomes(1, 3) == [:lost(:exited(1)), :answered([1, 1]), :answered([2, 2])]
 }
 
-test "those count as breakdowns, for as long as nothing else has come back" {
+test "endings count as breakdowns, for as long as nothing else has come back" {
   next_worker([:read_to_end], code: 1)
   Exec.register_once("filter", Script { runnable: false })
   next_worker([:read_to_end, :stdout("@2\n")])

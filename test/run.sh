@@ -44,6 +44,32 @@ expect_exit 0 head -n 1
 cmp in out
 diff /dev/null err
 
+# It may then be missing for a while.
+cat > worker <<'END'
+read -r l
+case $l in
+  '@0 '*) sleep 0.5; echo "$l" ;;
+  '@2 '*) mv filter away; sleep 1.5; mv away filter; echo "$l"; cat ;;
+  *) echo "$l"; cat ;;
+esac
+END
+ln -s /bin/sh filter
+expect_exit 0 --workers 2 ./filter worker
+cmp in out
+diff /dev/null err
+
+# If it stays missing, the run stops early.
+seq 1 6 > in
+code=0
+"$PROGRAM" --length 2 --hop 2 --window 1,1 --timeout 1s ./filter -c 'rm filter; head -n 1' \
+  < in > out 2> err || code=$?
+[ "$code" = 2 ]
+seq 1 2 | diff - out
+diff - err <<'END'
+overlap-add: gap in samples 2 to 5: the run stopped early
+overlap-add: can't start ./filter: no such file or folder
+END
+
 # A passing crash costs nothing.
 seq 1 16 > in
 expect_exit 0 --workers 2 \
