@@ -22,7 +22,7 @@ fn answer(label: [u8], values: [Int]) {
 // - `moody` is like `smear`, but fails in a different way at each of the starts above.
 // - `stuck` never reads its input.
 // - `steady` changes nothing, and takes 100 ms over each chunk.
-// - `once` changes nothing, and exits with 0 after one chunk.
+// - `once` changes nothing, and exits with 0 after one chunk. `slow-once` takes 2 s over it.
 // - `frail` is like `smear`, but exits with 3 on its third chunk.
 // - `acts-` and some letters is like `smear`, but does what the letters say with the first chunks,
 //   at a hop of 2: `a` answers, `d` declines, `g` garbles, `s` skips, `x` exits, `h` hangs and `l`
@@ -77,13 +77,14 @@ fn serve(name: Str) -> u8 {
     count += 1
     if name == "frail" and count == 3 { return 3 }
     if name == "steady" { _ = tasks.sleep(100ms) }
-    if name is "same" | "steady" | "impatient" | "once" {
+    if name == "slow-once" { _ = tasks.sleep(2s) }
+    if name is "same" | "steady" | "impatient" | "once" | "slow-once" {
       answer(label, values)
     } else {
       answer(label, smear(values))
     }
 
-    if name == "once" { break }
+    if name is "once" | "slow-once" { break }
   }
 
   0

@@ -1032,3 +1032,78 @@ test "wherever a bad line comes, the lines before it come out as they would alon
       == expected.stderr.lines().filter(line => not is_warning(line))
   })
 }
+
+// Each has how long the filter is there, in seconds, and how long it's then missing.
+type Outages = List<(Patience, Outage)> where it.size <= 3
+
+table Outage | length: Duration {
+  moment     | 1ms
+  second     | 1s
+  longest    | 9s
+}
+
+test "whenever the filter can't be started, for less than the timeout, the result is the same" (
+  outages: Outages,
+  acts: Acts,
+  sample_count: Short,
+  workers: Few,
+  queue: Few,
+) with scenarios {
+  set_time_limit(120s)
+  recording = lines_of(List.filled_by(sample_count, i => i * i - 20))
+  filter = each("slow-once", acting(acts, 1))
+  with_tool(() => {
+    command = "{triangle} --workers {workers} --queue {queue} --timeout 10s --give-up 3 {filter}"
+    expected = run_command(command, recording)
+
+    process = start_command(command)
+    process.type_text(recording)
+    process.close_input()
+    for (seconds, outage) in outages {
+      _ = tasks.sleep(300ms + 1s * seconds)
+      Exec.only_scripts = true
+      _ = tasks.sleep(outage.length)
+      Exec.only_scripts = false
+    }
+
+    expect process.wait_for_exit(1h) == expected.exit_code
+    expect process.stdout() == expected.stdout
+    expect process.stderr().lines().filter(line => not is_warning(line))
+      == expected.stderr.lines().filter(line => not is_warning(line))
+  })
+}
+
+test "whenever it goes for good, the run writes the frames that it has finished, and stops early" (
+  rounds: Patience,
+  channel_count: Few,
+  workers: Few,
+  queue: Few,
+) with scenarios {
+  set_time_limit(120s)
+  recording = wav(channel_count, 16, interleaved(unlike_channels(channel_count, 40)))
+  with_tool(() => {
+    whole = run_command("{triangle} same", recording).stdout.lines().map(line => "{line}\n")
+    started_before = Exec.calls.size
+
+    write_file("in", recording)
+    process = start_command(
+      "{triangle} --workers {workers} --queue {queue} --timeout 10s --in in slow-once"
+    )
+    _ = tasks.sleep(1s + 2s * rounds)
+    Exec.only_scripts = true
+    answered = Exec.calls.size - started_before
+    expect process.wait_for_exit(10s) is none
+    expect process.wait_for_exit(3s) == 2
+
+    // Each process answered one chunk, and the first chunk finishes no frame.
+    written = 2 * max(answered / channel_count - 1, 0)
+    expect process.stdout() == whole[..written].join("")
+
+    messages = process.stderr().lines().map(line => "{line}")
+    expect messages.size == channel_count + 1
+    expect messages[..channel_count].all(
+      line => line.contains(" samples {written} to ") and line.ends_with("stopped early")
+    )
+    expect messages[channel_count] == "overlap-add: can't start slow-once: no such file or folder"
+  })
+}
