@@ -1,7 +1,10 @@
 # Notes
 
 ## Open questions about the spec
-None.
+- Should a filter that ends without answering be spared if its script was missing? If an interpreter
+  starts and can't open the script, as in `python3 filter.py`, the run only sees a process that ended.
+  That still loses a chunk, despite rule 14. A `#!` script can lose one for each worker that way, if
+  it's moved just as it starts.
 
 ## Rules that must always hold
 1. Chunks start at zero and step by exactly the hop, and no sample of my recording is left out.
@@ -25,6 +28,7 @@ None.
 12. The same name, length and hop always give the same weights.
 13. When a bad line or a WAV's leftover bytes end my recording, all before them comes out as it would
     alone, and the exit code isn't 0 or 1.
+14. A failure to start the filter never turns a sample into `nan`.
 
 ## Other rules
 - The recording gets a lead-in of `length - hop` silent samples, and starts count from the beginning
@@ -37,9 +41,9 @@ None.
   The gaps of neighboring chunks may overlap, and are listed separately, in order.
 - A sample that isn't whole is written as an exact fraction, whose denominator is the size of the
   constant. It isn't reduced.
-- If a run stops early, for a failed read or write, a signal or `--give-up`, all that was sent and
-  not yet written is reported as one last gap in each channel, all with the same range. The output
-  has no `nan`s for it, and just ends, with a whole frame.
+- If a run stops early, for a failed read or write, a signal, `--give-up` or a filter that can't be
+  started again, all that was sent and not yet written is reported as one last gap in each channel,
+  all with the same range. The output has no `nan`s for it, and just ends, with a whole frame.
 - Only a write that a disk or a terminal takes in part can leave more: under 4,096 bytes of the last
   gap's first samples, perhaps ending in `1146` for `114628`. That's left as it is, since other
   programs may be writing to the file too. The gap is what counts.
@@ -70,8 +74,12 @@ None.
 - A worker whose line passes 64 bytes a sample, plus 1,024, is replaced as if it had timed out.
 - The timeout only runs while the command is waiting for that worker. Suspending the command, as by
   Ctrl-Z, uses up at most a tenth of it each time, or 1 ms if that's more.
-- Unless the run gives up, a worker is replaced however often it fails, and each failure costs at
+- Unless the run stops early, a worker is replaced however often it fails, and each failure costs at
   most one chunk.
+- A filter that can't be started again, for any reason, is tried every 100 ms, or more often if the
+  timeout is under a second. That has no warning, and doesn't count for `--give-up`. Once it starts,
+  it gets the whole timeout to answer. If it doesn't, the output ends after the frames that no chunk
+  from that one on overlaps.
 - If a process that has answered a chunk, even badly or by declining it, exits or dies of a signal,
   all that it owes go to a new process, in order, and the timeout starts again. Unless it exited
   with 0, a warning says how it ended. The exit code doesn't change.

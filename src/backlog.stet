@@ -10,7 +10,7 @@ pub type Loss =
   | timed_out
   | exited(code: Int)
   | killed(signal: Int)
-  | not_started
+  | out_of_reach
   | needs_terminal
   | run_stopped
 
@@ -22,7 +22,7 @@ pub fn Loss.reason(self) -> Text {
     :timed_out => "the worker didn't answer in time"
     :exited(code) => "the worker exited with code {code}"
     :killed(signal) => "the worker was killed by signal {signal}"
-    :not_started => "the worker couldn't be restarted"
+    :out_of_reach => "the connection to the worker failed"
     :needs_terminal => "the worker tried to use the terminal"
     :run_stopped => "the run stopped early"
   }
@@ -31,7 +31,7 @@ pub fn Loss.reason(self) -> Text {
 // Whether a process ended, timed out or had to be replaced. One that skips a chunk or answers it
 // badly is still working.
 pub table is_breakdown(loss: Loss) -> Bool {
-  :exited(_) or :killed(_) or :not_started       => true
+  :exited(_) or :killed(_) or :out_of_reach      => true
   :timed_out or :endless_line or :needs_terminal => true
   :skipped or :bad_answer or :run_stopped        => false
 }

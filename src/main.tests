@@ -370,6 +370,32 @@ test "if the output can't be written on giving up, the last gap covers it" with 
   })
 }
 
+test "while it waits for a missing filter, a signal or a failed write ends a run as usual"
+    with scenarios {
+  stop = each(Stop.all)
+  with_tool(() => {
+    write_file("in", "1\n2\n3\n")
+    process = start_command("--length 1 --hop 1 --window 1 --in in slow-once")
+    _ = tasks.sleep(1s)
+    Exec.only_scripts = true
+    _ = tasks.sleep(5s)
+
+    match stop {
+      :signal => process.signal(:term)
+      :closed_output => process.close_output()
+    }
+
+    expect if stop is :signal {
+      process.wait_for_exit(1s) == 143
+    } else {
+      process.wait_for_exit(1m) == 3
+    }
+
+    expect process.stderr()
+      .starts_with("overlap-add: gap in samples 0 to 2: the run stopped early\n")
+  })
+}
+
 test "a skipped chunk shows that the filter works" with scenarios {
   with_tool(() => {
     found = run_command("{triangle} --give-up 1 acts-saxx", "0\n".repeat(10))

@@ -12,7 +12,7 @@ import ./frames {
 import ./mixer { Gap, are_totals }
 import ./output { Output, OutputLost, has_printed }
 import ./plan { Plan }
-import ./pool { Pool }
+import ./pool { CannotStart, Pool }
 import ./protocol { Label }
 import ./recording { Recording }
 import ./rules { answers_of, are_in_order, first_in, is_complete, is_cut_short, never_worked }
@@ -322,7 +322,11 @@ fn Pipeline.settle_oldest(edit self, edit pool: Pool, edit output: Output) {
   claim if never_worked(pool.received, @give_up) { fails and pool.received.size == @give_up }
 
   index = pool.received_count % @channel_count
-  @receive(index, edit pool, edit output)
+  @receive(index, edit pool, edit output) catch CannotStart(cause) {
+    output.flush()
+    fail cause
+  }
+
   if index == @channel_count - 1 {
     proof totals_line_up(self, pool, output)
     output.add(@totals)

@@ -17,6 +17,9 @@ pub type Interrupted {}
 // A process that's `stopping` has been given up on, so nothing more that it says or does counts.
 type Process = running | stopping | gone
 
+// The command is the same for every worker, so none is started again until `retry_at`.
+type FailedStart { cause: CannotStart, retry_at: MonotonicTime }
+
 type Worker {
   backlog: Backlog = Backlog(),
   process: Process = :running,
@@ -30,6 +33,7 @@ pub type Pool {
   timeout: Duration,
   children: Children<Int>,
   workers: List<Worker>,
+  failed_start: FailedStart? = none,  // the latest start, if it failed
   pub readonly is_closed: Bool = false,
   pub readonly sent_count: Size = 0,
   pub readonly received_count: Size = 0,
@@ -63,16 +67,23 @@ spec fn turns(count: Int, slot: Int, worker_count: Int) -> Int {
   count / worker_count + if slot < count % worker_count { 1 } else { 0 }
 }
 
-fn start_process(command: Command) -> exec.StartResult {
+fn start_process(edit processes: Children<Int>, slot: Int, command: Command) {
   // As a tree, a worker that's a script leaves nothing running when it's stopped.
-  exec.start(command, exec.Start { input: :pipe, output: :pipe, error: :inherit, group: :tree(0s) })
+  options = exec.Start { input: :pipe, output: :pipe, error: :inherit, group: :tree(0s) }
+  started = exec.start(command, options)
+  match started {
+    :started(_) => _ = processes.add(slot, started)
+    :not_runnable => fail CannotStart { reason: "it isn't a program" }
+    :failed(cause) => fail CannotStart { reason: "{cause}" }
+  }
 }
 
 fn line_reader(length: Size) -> LineReader {
   LineReader.new_fail_fast(protocol.max_answer_bytes(length))
 }
 
-// `length` is that of a chunk, and `timeout` is how long to wait for one answer.
+// `length` is that of a chunk, and `timeout` is how long to wait for one answer, or for a
+// filter that can't be started again.
 pub fn Pool.start(command: Command, worker_count: Size, length: Size, timeout: Duration) -> Pool {
   require worker_count >= 1
   claim if succeeds {
@@ -80,16 +91,7 @@ pub fn Pool.start(command: Command, worker_count: Size, length: Size, timeout: D
   }
 
   var processes = Children<Int>.new(max_queued_bytes)
-  for slot in 0..worker_count {
-    started = start_process(command)
-    match started {
-      :started(_) => {}
-      :not_runnable => fail CannotStart { reason: "it isn't a program" }
-      :failed(cause) => fail CannotStart { reason: "{cause}" }
-    }
-
-    _ = processes.add(slot, started)
-  }
+  for slot in 0..worker_count { start_process(edit processes, slot, command) }
 
   workers = List.filled_by(worker_count, _ => Worker { lines: line_reader(length) })
   Pool { command, length, timeout, children: processes, workers }
@@ -111,7 +113,7 @@ pub fn Pool.send(edit self, label: Label, values: [Int]) {
 pub fn Pool.close(edit self) { @is_closed = true }
 
 // Waits for the outcome of the oldest chunk, which has to have this label. All the workers are
-// served meanwhile.
+// served meanwhile. It fails if the chunk's worker can't be started for the whole timeout.
 pub fn Pool.receive(edit self, label: Label) -> Outcome {
   require @received_count < @sent_count
   proved require @received.size < @sent.size and @sent[@received.size].label == label
@@ -130,14 +132,20 @@ pub fn Pool.receive(edit self, label: Label) -> Outcome {
 
   slot = @received_count % @workers.size
   while not @workers[slot].backlog.has_outcome() {
-    // If the chunk is sent again, its new process gets the whole timeout.
+    // If the chunk is sent again, its new process gets the whole timeout, however long it took to
+    // start one.
     resend_count = @workers[slot].backlog.resend_count
+    was_held_up = @hold_up(slot) is not none
     is_in_time = @serve_until(pool => {
       queue = pool.workers[slot].backlog
-      queue.has_outcome() or queue.resend_count > resend_count
+      queue.has_outcome()
+        or queue.resend_count > resend_count
+        or (pool.hold_up(slot) is not none) != was_held_up
     })
 
-    if not is_in_time { @give_up(slot, :timed_out) }
+    if is_in_time { continue }
+    if @hold_up(slot) is some(cause) { fail cause }
+    @give_up(slot, :timed_out)
   }
 
   (found, outcome) = @workers[slot].backlog.pop() else panic("the chunk has an outcome")
@@ -151,6 +159,11 @@ pub fn Pool.receive(edit self, label: Label) -> Outcome {
   outcome
 }
 
+// Why this worker has no process, if that's because the filter can't be started.
+fn Pool.hold_up(self, slot: Int) -> CannotStart? {
+  if @workers[slot].process is :gone { @failed_start?.cause } else { none }
+}
+
 // Gives the workers time to exit once they've answered everything.
 pub fn Pool.finish(edit self) {
   require @is_closed, @received_count == @sent_count
@@ -161,12 +174,15 @@ pub fn Pool.finish(edit self) {
   }
 }
 
+// A wait never counts for more than this, so Ctrl-Z uses up little of the timeout.
+fn Pool.longest_wait(self) -> Duration { min(max(@timeout / 10, 1ms), 1s) }
+
+// How long to leave between tries of a filter that can't be started.
+fn Pool.pause(self) -> Duration { min(@longest_wait(), 100ms) }
+
 // Returns false if the timeout ran out first. Only time that's spent here counts, so a slow reader
 // of our output can't cause a gap.
 fn Pool.serve_until(edit self, is_done: fn(Pool) -> Bool) -> Bool {
-  // A wait never counts for more than this, so Ctrl-Z uses up little of the timeout.
-  longest_wait = min(max(@timeout / 10, 1ms), 1s)
-
   var left = @timeout
   while not is_done(self) {
     if left <= 0s { return false }
@@ -176,6 +192,7 @@ fn Pool.serve_until(edit self, is_done: fn(Pool) -> Bool) -> Bool {
     for slot in 0..@workers.size { @feed(slot) }
 
     began = Clock.monotonic()
+    longest_wait = if @failed_start is none { @longest_wait() } else { @pause() }
     tasks.limit_waits(min(left, longest_wait), () => @children.wait())
     while not tasks.is_canceled() and @children.next() is some(event) { @handle(event) }
     if tasks.is_canceled() { fail Interrupted {} }
@@ -196,25 +213,35 @@ fn Pool.handle(edit self, take event: children.Event<Int>) {
 
 // Gives a worker as much of its backlog as it has room for, in a new process if it needs one.
 fn Pool.feed(edit self, slot: Int) {
-  edit worker = @workers[slot]
-  if worker.backlog.has_unsent() {
-    match worker.process {
+  if @workers[slot].backlog.has_unsent() {
+    match @workers[slot].process {
       :running => if has_ended(@children, slot) { return }  // The next wait reports that.
       :stopping => return
-      :gone => {
-        _ = @children.add(slot, start_process(@command))  // A failure comes back as an exit.
-        worker.process = :running
-        worker.lines = line_reader(@length)
-      }
+      :gone => if not @restart(slot) { return }
     }
 
     // A process that takes no input owes the chunk all the same, or it could be replaced forever.
-    worker.backlog.send_each(line => @children.send(slot, line) is not :full)
+    @workers[slot].backlog.send_each(line => @children.send(slot, line) is not :full)
   }
 
-  if @is_closed and worker.process is :running and not worker.backlog.has_unsent() {
+  if @is_closed and @workers[slot].process is :running and not @workers[slot].backlog.has_unsent() {
     @children.close(slot)
   }
+}
+
+// Returns false if the worker has to stay without a process for now. It then owes no chunk.
+fn Pool.restart(edit self, slot: Int) -> Bool {
+  if @failed_start is some(failed) and Clock.monotonic() < failed.retry_at { return false }
+
+  start_process(edit @children, slot, @command) catch cause {
+    @failed_start = FailedStart { cause, retry_at: Clock.monotonic() + @pause() }
+    return false
+  }
+
+  @failed_start = none
+  @workers[slot].process = :running
+  @workers[slot].lines = line_reader(@length)
+  true
 }
 
 fn has_ended(processes: Children<Int>, slot: Int) -> Bool {
@@ -256,7 +283,8 @@ fn Pool.note_exit(edit self, slot: Int, status: exec.ExitStatus) {
     @blame(slot, match status {
       :exited(code) => :exited(code)
       :killed(signal) => :killed(signal)
-      :not_runnable | :failed(_) => :not_started
+      :failed(_) => :out_of_reach
+      :not_runnable => panic("only a process that has started is added")
       :needs_terminal => :needs_terminal
       :timed_out | :too_large | :canceled => panic("only a worker that's stopping is cut short")
     })

@@ -1,4 +1,5 @@
 import exec { FakeExec, FakeStreams, Script, ScriptStep, Scripts }
+import sim
 import system { FakeLog }
 
 with Exec, Scripts = FakeExec.new(), Net = FakeStreams.new()
@@ -78,9 +79,29 @@ test "no chunk is lost because a worker can't be restarted for a while" {
   expect outcomes(1, 3) == [:lost(:exited(1)), :answered([1, 1]), :answered([2, 2])]
 }
 
+test "a process that took long to start still gets the whole timeout, and little more" {
+  (delay, outcome) = each((59s, Outcome.answered([1, 1])), (62s, Outcome.lost(:timed_out)))
+  next_worker([:read_to_end, :stdout("@0 0 0\n")])
+  for _ in 0..590 { Exec.register_once("filter", Script { runnable: false }) }
+  next_worker([:read_to_end, :sleep(delay), :stdout("@1 1 1\n")])
+  expect outcomes(1, 2) == [:answered([0, 0]), outcome]
+}
+
+test "however many workers need it, it's tried with pauses, and only for the timeout" {
+  sim.set_max_delay(0ms)  // Only the pauses count toward the timeout, and not the tries.
+  worker_count = each(1, 20)
+  for start in 0..worker_count { next_worker([:read_to_end, :stdout("@{start} 0 0\n")]) }
+  Exec.register("filter", Script { runnable: false })
+  began = Clock.monotonic()
+  expect outcomes(worker_count, 2 * worker_count) fails CannotStart { .. }
+  expect 60s <= Clock.monotonic() - began < 61s
+  expect 500 <= Exec.calls.size - worker_count <= 602
+}
+
 test "endings count as breakdowns, for as long as nothing else has come back" {
   next_worker([:read_to_end], code: 1)
   Exec.register_once("filter", Script { runnable: false })
+  next_worker([:read_to_end], code: 1)
   next_worker([:read_to_end, :stdout("@2\n")])
   next_worker([:read_to_end], code: 1)
   var pool = Pool.start(exec.any_program("filter"), 1, length: 2, timeout: 1m)
