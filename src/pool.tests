@@ -79,6 +79,28 @@ test "no chunk is lost because a worker can't be restarted for a while" {
   expect outcomes(1, 3) == [:lost(:exited(1)), :answered([1, 1]), :answered([2, 2])]
 }
 
+test "nor if a script goes missing just as its interpreter starts" {
+  (code, is_missing) = (each(0, 1, 2, 3, 126, 127), each(true, false))
+  next_worker([:read_to_end, :stdout("@0 0 0\n")])
+  next_worker([:sleep(1s)], code)
+  if is_missing { Exec.register_once("filter", Script { runnable: false }) }
+  next_worker([:read_to_end, :stdout("@1 1 1\n")])
+
+  is_spared = is_missing and code is 2 | 126 | 127
+  expect outcomes(1, 2)
+    == [:answered([0, 0]), if is_spared { :answered([1, 1]) } else { :lost(:exited(code)) }]
+}
+
+test "but each chunk is only spared that way once, so none is sent again forever" {
+  for _ in 0..4 {
+    next_worker([:sleep(1s)], code: 127)
+    Exec.register_once("filter", Script { runnable: false })
+  }
+
+  next_worker([:read_to_end, :stdout("@2 2 2\n")])
+  expect outcomes(1, 3) == [:lost(:exited(127)), :lost(:exited(127)), :answered([2, 2])]
+}
+
 test "a process that took long to start still gets the whole timeout, and little more" {
   (delay, outcome) = each((59s, Outcome.answered([1, 1])), (62s, Outcome.lost(:timed_out)))
   next_worker([:read_to_end, :stdout("@0 0 0\n")])

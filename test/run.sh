@@ -58,6 +58,15 @@ expect_exit 0 --workers 2 ./filter worker
 cmp in out
 diff /dev/null err
 
+# A script may go just after its interpreter has started. This one moves it away the first time.
+printf '#!/bin/sh\n[ -e moved ] || { mv script away; touch moved; }\nexec sh "$1"\n' > interpreter
+printf '#!./interpreter\nexec head -n 1\n' > script
+chmod +x interpreter script
+{ for _ in $(seq 100); do [ -e moved ] || sleep 0.1; done; sleep 2; mv away script; } &
+expect_exit 0 ./script
+cmp in out
+wait
+
 # If it stays missing, the run stops early.
 seq 1 6 > in
 code=0
