@@ -1,10 +1,9 @@
 # Notes
 
 ## Open questions about the spec
-- Should a filter that ends without answering be spared if its script was missing? If an interpreter
-  starts and can't open the script, as in `python3 filter.py`, the run only sees a process that ended.
-  That still loses a chunk, despite rule 14. A `#!` script can lose one for each worker that way, if
-  it's moved just as it starts.
+- Is a missing script always a failure to start, for rule 14? With `python3 filter.py` as the command,
+  `python3` does start, and the run only sees a process that ended without answering. That loses a
+  chunk each time. Named as `./filter.py`, the script is waited for.
 
 ## Rules that must always hold
 1. Chunks start at zero and step by exactly the hop, and no sample of my recording is left out.
@@ -85,6 +84,9 @@
   with 0, a warning says how it ended. The exit code doesn't change.
 - A process that ends without having answered loses the oldest chunk that it owes. So does one that's
   stopped for using the terminal, whatever it has answered.
+- But a shell or Python exits with 2, 126 or 127 if its script goes missing just as it starts. So after
+  one of those codes the filter is started again at once, and if it can't be, nothing is lost. By rule
+  7, a chunk is only spared that way once.
 - A worker that fails, or doesn't exit, when it owes nothing gets a warning. Its answers stand, and
   the exit code doesn't change. It owes a chunk once the command has begun to send it, which it
   doesn't do to a process that has already ended.

@@ -56,6 +56,8 @@ pub type Backlog {
   pub readonly sent_count: Size = 0,  // how many of `unanswered` the current process has been given
   pub readonly has_answered: Bool = false,  // whether it has answered any chunk, even badly
   pub readonly resend_count: Size = 0,  // how many processes were abandoned owing chunks
+  was_recalled: Bool = false,  // whether `recall` has been used since the last outcome
+  recall_count: ProofOnly<Int> = proof_only(0),
 }
   // A chunk is in just one place: popped, waiting to be popped, or unanswered.
   claim @outcomes.size <= @decided.size and @decided.size + @unanswered.size == @pushed.size
@@ -74,6 +76,7 @@ pub type Backlog {
   }
   // No chunk is sent again forever, since each time takes one more chunk with an outcome.
   claim @resend_count + (if @has_answered { 1 } else { 0 }) <= @decided.size
+  claim @recall_count <= @decided.size + if @was_recalled { 1 } else { 0 }
   // No chunk gets another's answer.
   claim every i, outcome in @decided { is_own(outcome, @pushed[i].label, @accepted) }
 
@@ -178,6 +181,20 @@ pub fn Backlog.abandon_process(edit self, loss: Loss) -> Debt {
   if is_spared { :sent_again } else { :oldest_lost }
 }
 
+pub fn Backlog.can_recall(self) -> Bool {
+  @sent_count > 0 and not @has_answered and not @was_recalled
+}
+
+// Takes back what a process owes, because its filter never began.
+pub fn Backlog.recall(edit self) {
+  require @can_recall()
+  claim @sent_count == 0 and @pushed == old @pushed and @decided == old @decided
+
+  @sent_count = 0
+  @was_recalled = true
+  @recall_count = proof_only(@recall_count + 1)
+}
+
 fn Backlog.decide_oldest(edit self, take outcome: Outcome) {
   proved require @sent_count < @unanswered.size
   proved require is_own(outcome, @pushed[@decided.size].label, @accepted)
@@ -186,6 +203,7 @@ fn Backlog.decide_oldest(edit self, take outcome: Outcome) {
   @decided = proof_only(@decided + [outcome])
   request = @unanswered.pop_front() else panic("a chunk is unanswered")
   @outcomes.push_back((request.label, outcome))
+  @was_recalled = false
 }
 
 pub fn Backlog.has_outcome(self) -> Bool { not @outcomes.is_empty() }

@@ -279,16 +279,25 @@ fn Pool.give_up(edit self, slot: Int, loss: Loss) {
 }
 
 fn Pool.note_exit(edit self, slot: Int, status: exec.ExitStatus) {
-  if replace(edit @workers[slot].process, :gone) is :running {
-    @blame(slot, match status {
-      :exited(code) => :exited(code)
-      :killed(signal) => :killed(signal)
-      :failed(_) => :out_of_reach
-      :not_runnable => panic("only a process that has started is added")
-      :needs_terminal => :needs_terminal
-      :timed_out | :too_large | :canceled => panic("only a worker that's stopping is cut short")
-    })
+  if replace(edit @workers[slot].process, :gone) is not :running { return }
+
+  // A script can go missing after its interpreter has started, which then exits with one of these
+  // codes. The next start tells that from a crash.
+  if status is :exited(2 | 126 | 127)
+      and @workers[slot].backlog.can_recall()
+      and not @restart(slot) {
+    @workers[slot].backlog.recall()
+    return
   }
+
+  @blame(slot, match status {
+    :exited(code) => :exited(code)
+    :killed(signal) => :killed(signal)
+    :failed(_) => :out_of_reach
+    :not_runnable => panic("only a process that has started is added")
+    :needs_terminal => :needs_terminal
+    :timed_out | :too_large | :canceled => panic("only a worker that's stopping is cut short")
+  })
 }
 
 fn Pool.blame(edit self, slot: Int, loss: Loss) {
