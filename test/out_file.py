@@ -73,3 +73,7 @@ for options in ["--out new", "--out new.far --gaps gaps", "--out /dev/stdout > n
 for gaps in ["fresh", "../new"]:
     code, messages, files = run(f"--in rec --out new --gaps {gaps}")
     assert (code, messages, floats(files["new"])) == (0, "", [0.25, -0.5]), (gaps, code, messages)
+
+# A list that goes to standard output is added to what's there.
+code, messages, files = run("--in rec --out new --gaps /dev/stdout >> gaps")
+assert (code, messages, files["gaps"]) == (0, "", b"a list\nfirst,last,reason\n"), (code, messages, files)
