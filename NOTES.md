@@ -50,9 +50,10 @@
   process ended, timed out or had to be replaced, even if no chunk follows. Each has its gap, and the
   output ends after the frames that no later chunk overlaps in any channel. A skip only shows when a
   later chunk is answered, so without one it counts as a timeout or an ending.
-- A failed write to the `--gaps` file stops the run, and any part of that row is taken back. If the
-  last gap can't be listed, a message says so, and the exit code is still that of the first failure.
-  A file that can't be created is a bad option. Like the output, the list isn't synced to the disk.
+- A failed write to the `--gaps` file stops the run, and any part of that row is taken back. In a
+  standard stream it can't be, and the list ends there. If the last gap can't be listed, a message
+  says so, and the exit code is still that of the first failure. A file that can't be created is a bad
+  option. Like the output, the list isn't synced to the disk.
 - A run is refused if its standard output is the same ordinary file as the recording or the window,
   even one that `>` has emptied. That's before any worker starts or the `--gaps` file is touched. If
   standard error is one of those files, it exits with 2 and no message. A command line that can't be
@@ -129,4 +130,4 @@
 - If FILE is where standard error goes, the refusal has no message if FILE has anything in it, as
   after `2>> FILE`, since that would change it. If it's empty, as after `2> FILE`, the message is
   written.
-- With `--out`, nothing goes to standard output, so `--gaps` may.
+- With `--out`, no samples go to standard output, so `--gaps` may.

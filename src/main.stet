@@ -78,10 +78,16 @@ fn is_redirected(file: Path, stream: Path) -> Bool {
   io.stat(file) is some(stat) and stat.kind is not :char_device and io.is_same_file(file, stream)
 }
 
-// If the messages go to this file too, the rows have to join their stream. A second way into the
-// file would have a position of its own, and each would overwrite the other.
-fn path_for_gaps(file: Path) -> Path {
-  if is_redirected(file, "/dev/stderr") { "/dev/stderr" } else { file }
+// If a standard stream goes to this file, the rows have to join it. A second way into the file
+// would empty it, and have a position of its own, so that each would overwrite the other.
+fn list_gaps(edit output: Output, file: Path) {
+  if is_redirected(file, "/dev/stderr") {
+    output.list_gaps_in("/dev/stderr")
+  } else if is_redirected(file, "/dev/stdout") {
+    output.print_gaps()
+  } else {
+    output.list_gaps_in(file)
+  }
 }
 
 // Says why the WAV can't go to this file, if it can't.
@@ -152,7 +158,7 @@ fn run(options: Options, edit has_begun_wav: Bool) -> Ending {
   }
 
   var output = Output(input.channel_count, plan.normalizer, options.round)
-  if options.gaps is some(file) { output.list_gaps_in(path_for_gaps(file.path())) }
+  if options.gaps is some(file) { list_gaps(edit output, file.path()) }
 
   // This comes last, so that any other refusal leaves the file alone.
   if options.out is some(out) and input.sound is some(sound) {

@@ -1,5 +1,5 @@
 // Where the results go: the samples to standard output or a WAV, and the gaps to standard error and
-// to a file of their own, if there is one.
+// to a list of their own, if there is one.
 import file_changes
 import io
 import system
@@ -19,12 +19,14 @@ const max_write_bytes = 4096
 
 pub type OutputLost { pub cause: io.Error }
 
+type GapList = file(io.File) | stdout
+
 pub type Output {
   pub readonly channel_count: ChannelCount,
   pub readonly normalizer: Int,
   pub readonly rounds: Bool,
   pub readonly wav: Writer? = none,  // takes the frames in place of `text`
-  gap_file: io.File? = none,
+  gap_list: GapList? = none,
   text: Text = "",
   written_bytes: Size = 0,               // how much of `text` has left
   pub readonly written_count: Size = 0,  // the frames that have left in full
@@ -70,8 +72,18 @@ pub fn Output.new(channel_count: ChannelCount, normalizer: Int, rounds: Bool) ->
 
 // Starts a new list of gaps in this file, as CSV.
 pub fn Output.list_gaps_in(edit self, path: Path) {
-  @gap_file = file_changes.create(path)
-  add_row(edit @gap_file, "first,last,reason{if @channel_count > 1 { ",channel" } else { "" }}\n")
+  @gap_list = :file(file_changes.create(path))
+  add_row(edit @gap_list, @heading())
+}
+
+// Adds such a list to standard output, which is free if the frames go to a WAV.
+pub fn Output.print_gaps(edit self) {
+  @gap_list = :stdout
+  add_row(edit @gap_list, @heading())
+}
+
+fn Output.heading(self) -> Text {
+  "first,last,reason{if @channel_count > 1 { ",channel" } else { "" }}\n"
 }
 
 // Sends the frames to this file, as a WAV for a recording in this format.
@@ -180,19 +192,27 @@ pub fn Output.report(edit self, channel: Int, gap: Gap, loss: Loss) {
     Log.line("overlap-add: gap in samples {gap.first} to {gap.last}: {reason}")
   }
 
-  as_cleanup(() => add_row(edit @gap_file, "{row}\n"))
+  as_cleanup(() => add_row(edit @gap_list, "{row}\n"))
 }
 
 // A write that fails may leave part of the row, which would run into the next and name the wrong
 // samples. So that part is cut off, and if it can't be, the list ends there.
-fn add_row(edit list: io.File?, row: Str) {
-  file = list.take() else return
-  size = file.size() catch cause { fail OutputLost { cause } }
-  file.write_at(size, row) catch cause {
-    file.resize(size) catch _ { fail OutputLost { cause } }
-    list = file
-    fail OutputLost { cause }
-  }
+fn add_row(edit list: GapList?, row: Str) {
+  match list.take() {
+    none => {}
+    some(:stdout) => {
+      io.write_stdout(row) catch cause { fail OutputLost { cause } }
+      list = :stdout
+    }
+    some(:file(file)) => {
+      size = file.size() catch cause { fail OutputLost { cause } }
+      file.write_at(size, row) catch cause {
+        file.resize(size) catch _ { fail OutputLost { cause } }
+        list = :file(file)
+        fail OutputLost { cause }
+      }
 
-  list = file
+      list = :file(file)
+    }
+  }
 }
