@@ -1133,3 +1133,20 @@ test "whenever it goes for good, the run writes the frames that it has finished,
     expect messages[channel_count] == "overlap-add: can't start slow-once: no such file or folder"
   })
 }
+
+test "a second run with the same files is refused, and the first one's result is whole"
+    with scenarios {
+  set_time_limit(120s)
+  with_tool(() => {
+    write_file("in", wav(2, 16, long_stereo()))
+    command = "{flat_window(1000, 1000)} --in in --out out --gaps gaps.csv steady"
+    first = start_command(command)
+    _ = tasks.sleep(3s)
+
+    second = start_command(command)
+    if second.wait_for_exit(200ms) is none { second.signal(:int) }
+    expect first.wait_for_exit(1m) == 0
+    expect out_file() == stereo_floats(long_stereo().map(sample => "{sample}"))
+    expect second.exit_code() == 2 and second.stderr().contains("in use")
+  })
+}
