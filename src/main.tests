@@ -3,7 +3,8 @@ import exec
 import tasks
 import unix
 import server/scenarios {
-  CommandResult, main_host, read_file, read_file_bytes, run_command, start_command, write_file,
+  CommandResult, check_concurrent, main_host, read_file, read_file_bytes, run_command,
+  start_command, write_file,
 }
 import ./fake_filters { crashes_at, garbles_at, hangs_at, run_filter, skips_at }
 import ./model
@@ -1148,5 +1149,24 @@ test "a second run with the same files is refused, and the first one's result is
     expect first.wait_for_exit(1m) == 0
     expect out_file() == stereo_floats(long_stereo().map(sample => "{sample}"))
     expect second.exit_code() == 2 and second.stderr().contains("in use")
+  })
+}
+
+test "wherever a second run cuts in, it's as if they took turns" with scenarios {
+  set_time_limit(120s)
+  exists = each(true, false)
+  files = each("--out a --gaps b", "--out b --gaps a", "--out a --gaps c", "--out c --gaps b")
+  with_tool(() => {
+    write_file("one", wav(1, 16, [1, 2, 3]))
+    write_file("other", wav(2, 16, [4, 5]))
+    for name in ["a", "b", "c"] {
+      if exists { write_file(name, "earlier") }
+    }
+
+    check_concurrent(
+      "{triangle} --in one --out a --gaps b acts-ad",
+      "{triangle} --in other {files} acts-d",
+      busy: ["in use"],
+    )
   })
 }
