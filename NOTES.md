@@ -28,6 +28,7 @@
 13. When a bad line or a WAV's leftover bytes end my recording, all before them comes out as it would
     alone, and the exit code isn't 0 or 1.
 14. A failure to start the filter never turns a sample into `nan`.
+15. One run never damages another's `--out` or `--gaps`.
 
 ## Other rules
 - The recording gets a lead-in of `length - hop` silent samples, and starts count from the beginning
@@ -93,6 +94,12 @@
   doesn't do to a process that has already ended.
 - Workers share the command's standard error, and whatever they start is killed when they end.
 
+### Two runs at once
+- A run has its `--out` and `--gaps` from before its workers start, or from when it creates them.
+- Standard error counts as a file that the run adds to, and so does standard output if the samples or
+  the list go there. Runs may share such a file, but not with one that replaces it, and whichever
+  comes second is refused. If its standard error is that file, it exits with 2 and no message.
+
 ### Named windows
 - A weight is the nearest whole number, wherever those add up to a constant. So a name gives the same
   results as any accepted file that was made by rounding its formula.
@@ -124,7 +131,8 @@
 - FILE is emptied and written in place, as by `>`, so a link to it sees the new sound.
 - The frames are synced to the disk before the header counts them, after each 16 MB and at the end.
   So after `kill -9` or a power cut, the header may count fewer frames than the file has.
-- FILE is opened after the `--gaps` file. So if FILE can't be created, that list has been emptied.
+- Both FILE and the `--gaps` file are opened before either is emptied, and the list is begun first. So
+  a run that fails in between can leave a new one with nothing in it.
 - A run that's interrupted before it has opened FILE, as while it waits for the recording's header,
   leaves FILE alone, and says so.
 - If FILE is where standard error goes, the refusal has no message if FILE has anything in it, as

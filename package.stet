@@ -6,3 +6,4 @@ limits src/main.stet
   may edit $--out, $--gaps, /dev/stderr
   may run $1 *
   only src/main may use exec.any_program
+  only src/destinations may use io.open_to_write, file_changes.create

@@ -6,7 +6,8 @@ import io
 import sockets
 import system
 import tasks
-import ./output { Output, OutputLost }
+import ./destinations { InUse, Reserved }
+import ./output { GapList, Output, OutputLost }
 import ./pipeline { NeverWorked }
 import ./plan { Weight }
 import ./pool { CannotStart, Interrupted, Pool }
@@ -78,15 +79,20 @@ fn is_redirected(file: Path, stream: Path) -> Bool {
   io.stat(file) is some(stat) and stat.kind is not :char_device and io.is_same_file(file, stream)
 }
 
+type GapsPlace = stderr | stdout | file(Reserved)
+
 // If a standard stream goes to this file, the rows have to join it. A second way into the file
 // would empty it, and have a position of its own, so that each would overwrite the other.
-fn list_gaps(edit output: Output, file: Path) {
-  if is_redirected(file, "/dev/stderr") {
-    output.list_gaps_in("/dev/stderr")
-  } else if is_redirected(file, "/dev/stdout") {
-    output.print_gaps()
-  } else {
-    output.list_gaps_in(file)
+fn place_for_gaps(file: Path) -> GapsPlace {
+  if is_redirected(file, "/dev/stderr") { return :stderr }
+  if is_redirected(file, "/dev/stdout") { :stdout } else { :file(Reserved(file, "--gaps")) }
+}
+
+fn GapsPlace.open(edit self) -> GapList {
+  match edit self {
+    :stderr => :file(destinations.open_stderr())
+    :stdout => :stdout
+    :file(reserved) => :file(reserved.open())
   }
 }
 
@@ -148,6 +154,15 @@ fn run(options: Options, edit has_begun_wav: Bool) -> Ending {
 
   plan = window.plan_for(read_window(options), options.length, options.hop)
   reader = io.reader_or_stdin(options.input?.path())
+
+  var gaps = options.gaps.map(file => place_for_gaps(file.path()))
+  var out = options.out.map(file => Reserved(file.path(), "--out"))
+  _stdout_lock = if out is none or gaps is some(:stdout) {
+    destinations.share("/dev/stdout", "standard output")
+  } else {
+    none
+  }
+
   command = exec.any_program(options.program.setting(), options.arguments.texts())
   var pool = Pool.start(command, options.workers, plan.length(), options.timeout)
 
@@ -157,20 +172,28 @@ fn run(options: Options, edit has_begun_wav: Bool) -> Ending {
     return complain(:refused, "--out needs a WAV recording, and this one is text")
   }
 
-  var output = Output(input.channel_count, plan.normalizer, options.round)
-  if options.gaps is some(file) { list_gaps(edit output, file.path()) }
+  // Neither file is emptied until this run has them both.
+  gap_list = if edit gaps is some(place) { some(place.open()) } else { none }
+  var wav_file: io.File? = none
 
   // This comes last, so that any other refusal leaves the file alone.
-  if options.out is some(out) and input.sound is some(sound) {
+  if edit out is some(reserved) {
     // On a disk that ignores case, two new names only show as one file once it exists.
-    if objection_to(out.path(), options) is some(objection) { return complain(:refused, objection) }
+    if objection_to(reserved.path, options) is some(objection) {
+      return complain(:refused, objection)
+    }
 
     // A signal here mustn't leave a new file with no header.
-    file = as_cleanup(() => io.open_to_write(out.path())) catch cause {
+    wav_file = as_cleanup(() => reserved.open()) catch io.Error(cause) {
       return complain(:refused, "can't create --out: {cause}")
     }
 
     has_begun_wav = true
+  }
+
+  var output = Output(input.channel_count, plan.normalizer, options.round)
+  if take gap_list is some(list) { output.list_gaps_in(list) }
+  if take wav_file is some(file) and input.sound is some(sound) {
     output.write_wav_to(file, sound.header.format)
   }
 
@@ -200,6 +223,9 @@ fn complain(ending: Ending, message: Str) -> Ending {
 }
 
 fn run_and_report(options: Options) -> Ending {
+  // If another run is replacing this file, even a message would spoil it.
+  _stderr_lock = destinations.share("/dev/stderr", "standard error") catch _ { return :refused }
+
   var has_begun_wav = false
   run(options, edit has_begun_wav) catch failure {
     if tasks.is_canceled() {
@@ -215,6 +241,7 @@ fn run_and_report(options: Options) -> Ending {
       BadLine(e) => complain(:refused, e.message)
       BadWav(e) => complain(:refused, e.message)
       CannotStart(e) => complain(:refused, "can't start {options.program.text()}: {e.reason}")
+      InUse(e) => complain(:refused, "{e.name} is in use by another run")
       NeverWorked(_) => complain(
         :refused,
         "the filter never worked, so the run stopped (--give-up {options.give_up})",

@@ -1170,3 +1170,25 @@ test "wherever a second run cuts in, it's as if they took turns" with scenarios 
     )
   })
 }
+
+test "a run that waits for its recording has its files already, unless they're yet to be made"
+    with scenarios {
+  exists = each(true, false)
+  with_tool(() => {
+    write_file("in", wav(2, 16, [1, 2]))
+    write_file("gaps.csv", "earlier")
+    if exists { write_file("out", "earlier") }
+    waiting = start_command("{triangle} --out out --gaps gaps.csv same")
+    _ = tasks.sleep(1s)
+    other = start_command("{triangle} --in in --out out slow-once")
+    _ = tasks.sleep(1s)
+    waiting.type_bytes(wav(2, 16, [3, 4]))
+    waiting.close_input()
+
+    (first, second) = if exists { (waiting, other) } else { (other, waiting) }
+    expect first.wait_for_exit(1m) == 0 and second.wait_for_exit(1m) == 2
+    expect second.stderr() == "overlap-add: --out is in use by another run\n"
+    expect out_file() == stereo_floats(if exists { ["3", "4"] } else { ["1", "2"] })
+    expect read_file("gaps.csv") == if exists { "first,last,reason,channel\n" } else { "earlier" }
+  })
+}

@@ -1,6 +1,5 @@
 // Where the results go: the samples to standard output or a WAV, and the gaps to standard error and
 // to a list of their own, if there is one.
-import file_changes
 import io
 import system
 import ./backlog { Loss }
@@ -19,7 +18,7 @@ const max_write_bytes = 4096
 
 pub type OutputLost { pub cause: io.Error }
 
-type GapList = file(io.File) | stdout
+pub type GapList = file(io.File) | stdout
 
 pub type Output {
   pub readonly channel_count: ChannelCount,
@@ -70,20 +69,12 @@ pub fn Output.new(channel_count: ChannelCount, normalizer: Int, rounds: Bool) ->
   }
 }
 
-// Starts a new list of gaps in this file, as CSV.
-pub fn Output.list_gaps_in(edit self, path: Path) {
-  @gap_list = :file(file_changes.create(path))
-  add_row(edit @gap_list, @heading())
-}
-
-// Adds such a list to standard output, which is free if the frames go to a WAV.
-pub fn Output.print_gaps(edit self) {
-  @gap_list = :stdout
-  add_row(edit @gap_list, @heading())
-}
-
-fn Output.heading(self) -> Text {
-  "first,last,reason{if @channel_count > 1 { ",channel" } else { "" }}\n"
+// Starts a list of gaps, as CSV. It replaces what a file holds, and is added to a stream.
+pub fn Output.list_gaps_in(edit self, take list: GapList) {
+  if list is :file(file) and file.size() > 0 { file.resize(0) }
+  @gap_list = list
+  heading = "first,last,reason{if @channel_count > 1 { ",channel" } else { "" }}\n"
+  as_cleanup(() => add_row(edit @gap_list, heading))
 }
 
 // Sends the frames to this file, as a WAV for a recording in this format.

@@ -1,6 +1,7 @@
 #!/usr/bin/env python3
 # Has two runs write to one file, in each pair of ways and by each kind of name. Unless both only add
 # to it, the second has to be refused and change nothing, and the first has to end as it would alone.
+import fcntl
 import itertools
 import os
 import pathlib
@@ -104,3 +105,9 @@ for first_way in REPLACING + ADDING:
 enter_new_folder()
 first = start_and_pause("first", "--gaps /dev/null")
 assert finish("second", start("second", "--gaps /dev/null"))[0] == finish("first", first)[0] == 1
+
+# Nor is a file that a job has only given to `flock`.
+enter_new_folder()
+with open("all", "w") as file:
+    fcntl.flock(file, fcntl.LOCK_EX)
+    assert all(finish("first", start("first", way))[0] == 1 for way in REPLACING + ADDING)
