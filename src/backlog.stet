@@ -57,7 +57,7 @@ pub type Backlog {
   pub readonly has_answered: Bool = false,  // whether it has answered any chunk, even badly
   pub readonly resend_count: Size = 0,  // how many processes were abandoned owing chunks
   was_recalled: Bool = false,  // whether `recall` has been used since the last outcome
-  recall_count: ProofOnly<Int> = proof_only(0),
+  recall_count: Size = 0,
 }
   // A chunk is in just one place: popped, waiting to be popped, or unanswered.
   claim @outcomes.size <= @decided.size and @decided.size + @unanswered.size == @pushed.size
@@ -192,7 +192,7 @@ pub fn Backlog.recall(edit self) {
 
   @sent_count = 0
   @was_recalled = true
-  @recall_count = proof_only(@recall_count + 1)
+  @recall_count += 1
 }
 
 fn Backlog.decide_oldest(edit self, take outcome: Outcome) {

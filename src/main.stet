@@ -83,9 +83,13 @@ type GapsPlace = stderr | stdout | file(Reserved)
 
 // If a standard stream goes to this file, the rows have to join it. A second way into the file
 // would empty it, and have a position of its own, so that each would overwrite the other.
-fn place_for_gaps(file: Path) -> GapsPlace {
+fn place_for_gaps(file: Path, is_stdout_free: Bool) -> GapsPlace {
   if is_redirected(file, "/dev/stderr") { return :stderr }
-  if is_redirected(file, "/dev/stdout") { :stdout } else { :file(Reserved(file, "--gaps")) }
+  if is_stdout_free and is_redirected(file, "/dev/stdout") {
+    :stdout
+  } else {
+    :file(Reserved(file, "--gaps"))
+  }
 }
 
 fn GapsPlace.open(edit self) -> GapList {
@@ -138,6 +142,9 @@ fn read_window(options: Options) -> List<Weight> {
 }
 
 fn run(options: Options, edit has_begun_wav: Bool) -> Ending {
+  // No run exits with 0 or 1 until it has found that the input has nothing more.
+  claim if succeeds and result is :complete | :has_gaps { Recording.finish returned _ }
+
   if must_stay_silent(options) { return :refused }
   if input_under("/dev/stdout", options) is some(spoiled) {
     return complain(:refused, "standard output is the same file as {spoiled}")
@@ -155,7 +162,7 @@ fn run(options: Options, edit has_begun_wav: Bool) -> Ending {
   plan = window.plan_for(read_window(options), options.length, options.hop)
   reader = io.reader_or_stdin(options.input?.path())
 
-  var gaps = options.gaps.map(file => place_for_gaps(file.path()))
+  var gaps = options.gaps.map(file => place_for_gaps(file.path(), options.out is not none))
   var out = options.out.map(file => Reserved(file.path(), "--out"))
   _stdout_lock = if out is none or gaps is some(:stdout) {
     destinations.share("/dev/stdout", "standard output")

@@ -26,6 +26,8 @@ pub type Output {
   pub readonly rounds: Bool,
   pub readonly wav: Writer? = none,  // takes the frames in place of `text`
   gap_list: GapList? = none,
+  // whether the list was begun on standard output
+  pub readonly prints_gaps: ProofOnly<Bool> = proof_only(false),
   text: Text = "",
   written_bytes: Size = 0,               // how much of `text` has left
   pub readonly written_count: Size = 0,  // the frames that have left in full
@@ -43,6 +45,7 @@ pub type Output {
       and wav.counted == @written_count
   }
   claim every frame in @added { frame.size == @channel_count }
+  claim @prints_gaps or @gap_list is not some(:stdout)
   claim @added.size > 0 or @text.is_empty()
   claim @gaps.size == @channel_count and @has_gaps == any gaps in @gaps { gaps.size > 0 }
 
@@ -71,7 +74,10 @@ pub fn Output.new(channel_count: ChannelCount, normalizer: Int, rounds: Bool) ->
 
 // Starts a list of gaps, as CSV. It replaces what a file holds, and is added to a stream.
 pub fn Output.list_gaps_in(edit self, take list: GapList) {
+  claim if succeeds { @prints_gaps == (old list is :stdout) }
+
   if list is :file(file) and file.size() > 0 { file.resize(0) }
+  @prints_gaps = proof_only(list is :stdout)
   @gap_list = list
   heading = "first,last,reason{if @channel_count > 1 { ",channel" } else { "" }}\n"
   as_cleanup(() => add_row(edit @gap_list, heading))
@@ -171,6 +177,7 @@ fn Output.write_some_lines(edit self) {
 pub fn Output.report(edit self, channel: Int, gap: Gap, loss: Loss) {
   require 0 <= channel < @channel_count
   claim @gaps == (old @gaps).with_item_at(channel, (old @gaps)[channel] + [gap])
+  claim @prints_gaps or io.printed() == []
 
   @has_gaps = true
   @gaps = proof_only(@gaps.with_item_at(channel, @gaps[channel] + [gap]))

@@ -83,6 +83,11 @@ spec fn Pipeline.has_given_up(self, pool: Pool, output: Output) -> Bool {
     and output.written_count == min(first_in(@plan, @give_up / @channel_count), @frame_count())
 }
 
+// Whether every frame has been written that no chunk without an outcome overlaps.
+spec fn Pipeline.has_written_all(self, pool: Pool, output: Output) -> Bool {
+  output.written_count == min(first_in(@plan, pool.received.size / @channel_count), @frame_count())
+}
+
 spec fn Pipeline.is_done(self, pool: Pool, output: Output) -> Bool {
   output.channel_count == @channel_count and every index, channel in @channels {
     is_complete(
@@ -94,6 +99,12 @@ spec fn Pipeline.is_done(self, pool: Pool, output: Output) -> Bool {
       output.gaps[index],
     )
   }
+}
+
+// Whether just the frames that have left have been printed, unless the list of gaps is what's
+// printed.
+spec fn has_printed_frames(output: Output) -> Bool {
+  output.prints_gaps or io.printed() == output.written()
 }
 
 // Filters the whole recording, with at most `max_in_flight` chunks on their way at a time. It
@@ -111,14 +122,16 @@ pub fn run(
   proved require output.normalizer == plan.normalizer
     and output.channel_count == input.channel_count
   proved require output.added.size == 0 and not output.has_gaps
+  proved require output.wav is not none or not output.prints_gaps
   spec count = old input.channel_count
+  claim output.prints_gaps == old output.prints_gaps
 
   // Chunks go in order of start and then channel, and have the labels that say so.
   claim are_in_order(pool.sent, plan, count)
 
   // The output is the lines of the frames that have left. Each total is its own sample's, and comes
   // from its own channel's answers alone.
-  claim io.printed() == output.written() or (fails and io.write_stdout failed _)
+  claim has_printed_frames(output) or (fails and io.write_stdout failed _)
   claim every index in 0..count {
     are_totals(
       plan,
@@ -173,6 +186,14 @@ pub fn run(
     }
   }
 
+  // So it does if the filter can't be started again.
+  claim every Pipeline.stream(streamed, _, _, _, _) failed _ {
+    if fails CannotStart(_) {
+      output.written_count
+        == min(first_in(plan, pool.received.size / count), streamed.frame_count())
+    }
+  }
+
   var pipeline = Pipeline(plan, input.channel_count, give_up)
   pipeline.stream(edit input, edit pool, edit output, max_in_flight) catch failure {
     proof frames_so_far(pipeline, pool, output)
@@ -219,9 +240,10 @@ fn Pipeline.stream(
     @is_done(pool, output) and output.written_count == output.added.size
   }
 
-  claim io.printed() == output.written() or (fails and io.write_stdout failed _)
+  claim has_printed_frames(output) or (fails and io.write_stdout failed _)
   claim @is_sound(pool, output)
   claim if fails NeverWorked(_) { @has_given_up(pool, output) }
+  claim if fails CannotStart(_) { @has_written_all(pool, output) }
   claim if never_worked(pool.received, @give_up) { fails and pool.received.size == @give_up }
 
   // The stream is held back while the queues are full.
@@ -230,7 +252,7 @@ fn Pipeline.stream(
   var chunks = List<Chunk>()
   loop {
     // Between chunks, the parts agree on what's been done, and it's what has been printed.
-    invariant @is_in_step(pool, output) and io.printed() == output.written()
+    invariant @is_in_step(pool, output) and has_printed_frames(output)
     invariant pool.sent.size == @round_count() * @channel_count
     invariant pool.sent.size - pool.received.size <= max_in_flight
     invariant input.channel_count == @channel_count
@@ -242,7 +264,7 @@ fn Pipeline.stream(
     if chunks.is_empty() { break }
 
     for index, chunk in chunks {
-      invariant @is_in_step(pool, output) and io.printed() == output.written()
+      invariant @is_in_step(pool, output) and has_printed_frames(output)
       invariant pool.sent.size == (@round_count() - 1) * @channel_count + index
       invariant pool.sent.size - pool.received.size <= max_in_flight
       invariant @has_just_cut(chunks)
@@ -261,7 +283,7 @@ fn Pipeline.stream(
   pool.close()
   while pool.received_count < pool.sent_count {
     // The same goes on while the queues drain.
-    invariant @is_in_step(pool, output) and io.printed() == output.written()
+    invariant @is_in_step(pool, output) and has_printed_frames(output)
     invariant pool.sent.size == @round_count() * @channel_count
     invariant @round_count() == @plan.chunk_count(@frame_count())
 
@@ -316,13 +338,17 @@ fn Pipeline.settle_oldest(edit self, edit pool: Pool, edit output: Output) {
     identical(channel.cutter, (old @channels)[index].cutter)
   }
 
-  claim has_printed(old output.written(), output.written()) or (fails and io.write_stdout failed _)
+  claim output.prints_gaps
+    or has_printed(old output.written(), output.written())
+    or (fails and io.write_stdout failed _)
   claim @is_sound(pool, output)
   claim if fails NeverWorked(_) { @has_given_up(pool, output) }
+  claim if fails CannotStart(_) { @has_written_all(pool, output) }
   claim if never_worked(pool.received, @give_up) { fails and pool.received.size == @give_up }
 
   index = pool.received_count % @channel_count
   @receive(index, edit pool, edit output) catch CannotStart(cause) {
+    proof frames_so_far(self, pool, output)
     output.flush()
     fail cause
   }
@@ -347,6 +373,10 @@ fn Pipeline.receive(edit self, index: Int, edit pool: Pool, edit output: Output)
   claim @is_sound(pool, output)
   claim if succeeds {
     @is_holding(index + 1, output) and pool.received.size == old pool.received.size + 1
+  }
+
+  claim if fails CannotStart(_) {
+    @is_holding(index, output) and pool.received == old pool.received
   }
 
   claim (old pool.received).is_prefix_of(pool.received)

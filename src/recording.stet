@@ -60,6 +60,8 @@ pub fn Recording.read(edit self, count: Size) {
 
 // Call this once every frame has been read and written. It fails if the input has more than those.
 pub fn Recording.finish(edit self) {
+  claim if old @bad_line is not none { fails }
+
   if @bad_line is some(bad) { fail bad }
   if @sound is some(sound) { sound.finish(edit @input) }
 }
