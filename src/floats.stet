@@ -109,7 +109,6 @@ proof fn exponent_fits(
 
   widened(numerator, top, max(-guess, 0))
   widened(first_below, bottom + max(guess, 0), precision)
-  shift_of_sum(top + max(-guess, 0) - 1, 1)
   prove first_above < 2 * first_below * (1 << precision)
     and first_below * (1 << precision) < 2 * first_above
 }
@@ -250,9 +249,4 @@ proof fn whole_number_is_kept(
   claim exponent <= 0
     and significand == size * (1 << max(-exponent, 0))
     and significand < 1 << precision
-
-  if exponent > 0 {
-    shift_of_sum(exponent - 1, 1)
-    prove false
-  }
 }

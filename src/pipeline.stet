@@ -251,7 +251,8 @@ fn Pipeline.stream(
 
   var chunks = List<Chunk>()
   loop {
-    // Between chunks, the parts agree on what's been done, and it's what has been printed.
+    // Between chunks, the parts agree on what's been done, and it's what has been printed. Every
+    // chunk that has been cut has been sent, and the queues are within their limit.
     invariant @is_in_step(pool, output) and has_printed_frames(output)
     invariant pool.sent.size == @round_count() * @channel_count
     invariant pool.sent.size - pool.received.size <= max_in_flight
@@ -282,7 +283,7 @@ fn Pipeline.stream(
 
   pool.close()
   while pool.received_count < pool.sent_count {
-    // The same goes on while the queues drain.
+    // The same goes on while the queues drain, with every planned chunk sent.
     invariant @is_in_step(pool, output) and has_printed_frames(output)
     invariant pool.sent.size == @round_count() * @channel_count
     invariant @round_count() == @plan.chunk_count(@frame_count())

@@ -199,10 +199,6 @@ pub proof fn unfiltered_run_prints_the_recording(
     unfiltered_recording_comes_back(plan, recording, answers, sample)
   }
 
-  prove every sample in 0..recording.size {
-    shown(totals[sample], plan.normalizer, rounds) == signed_decimal(recording[sample])
-  }
-
   flat_map_same(
     totals.map(total => [total]),
     frame => row(frame, plan.normalizer, rounds) + ['\n'],
