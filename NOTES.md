@@ -79,8 +79,8 @@
   most one chunk.
 - A filter that can't be started again, for any reason, is tried every 100 ms, or more often if the
   timeout is under a second. That has no warning, and doesn't count for `--give-up`. Once it starts,
-  it gets the whole timeout to answer. If it doesn't, the output ends after the frames that no chunk
-  from that one on overlaps.
+  it gets the whole timeout to answer. If it never starts, the output ends before the first frame of
+  the chunk that was waiting for it.
 - If a process that has answered a chunk, even badly or by declining it, exits or dies of a signal,
   all that it owes go to a new process, in order, and the timeout starts again. Unless it exited
   with 0, a warning says how it ended. The exit code doesn't change.

@@ -1,4 +1,6 @@
 # Reviews
+Bugs 1 to 3 below have since been fixed, and a filter that can't be started again is now waited for.
+`--gaps` is no longer emptied when `--out` can't be created. The other findings stand.
 
 ## 2027-01-07, of 91bc2c2
 Three bugs, all in the handling of files. None was found in the sums, the gaps' ranges or the named
