@@ -1,5 +1,6 @@
-// Opens the files that a run writes, and keeps runs out of each other's. A run that replaces a file
-// has it alone, and runs that only add to one, through a standard stream, may share it.
+// The files that a run writes. They're kept apart from its inputs, from each other and from another
+// run's. A run that replaces a file has it alone, and runs that only add to one, through a standard
+// stream, may share it.
 import file_changes
 import file_details
 import io
@@ -10,6 +11,93 @@ import system { Disk }
 const lock_offset = 1 << 61
 
 pub type InUse { pub name: Text }
+
+// It has no message if writing one would spoil a file.
+pub type Refusal { pub message: Text? }
+
+// The files that the options name. Without a `recording`, that's standard input.
+pub data Files { recording: Path?, window: Path?, out: Path?, gaps: Path? }
+
+// The kinds of file that count, when two names lead to the same one.
+pub type Kinds =
+  | ordinary         // A terminal or a socket keeps what's written apart from what's read.
+  | all_but_devices  // Pipes count too, but streams can share a terminal or /dev/null.
+  | all
+  | all_and_unmade  // So does a file that's yet to be created, even through a link.
+
+// Whether both names are given, and lead to one file of these kinds.
+pub fn is_same_file(first: Path?, second: Path?, kinds: Kinds) -> Bool {
+  (some(one), some(other)) = (first, second) else return false
+  kind = io.stat(one)?.kind
+  if kinds is :all_and_unmade and kind is none and io.stat(other) is none {
+    (one_place, other_place) = (file_details.resolve_link(one), file_details.resolve_link(other))
+    return io.is_within(one_place, other_place) and io.is_within(other_place, one_place)
+  }
+
+  counts = match kinds {
+    :ordinary => kind == :file
+    :all_but_devices => kind is not none and kind != :char_device
+    :all | :all_and_unmade => true
+  }
+
+  counts and io.is_same_file(one, other)
+}
+
+// Refuses a run that would write to one of its inputs, or write two things to one file.
+pub fn Files.check(self) {
+  // This comes first, since the other refusals write to standard error.
+  if @would_messages_spoil_a_file() { fail Refusal { message: none } }
+
+  if @input_at("/dev/stdout") is some(input) {
+    fail Refusal { message: "standard output is the same file as {input}" }
+  }
+
+  if @is_list_an_input() { fail Refusal { message: "--gaps is one of the inputs" } }
+  if @out is some(out) {
+    @check_out(out)
+  } else if is_same_file(@gaps, "/dev/stdout", :all_but_devices) {
+    fail Refusal { message: "--gaps is the file that the samples go to" }
+  }
+}
+
+pub fn Files.check_out(self, out: Path) {
+  if io.stat(out) is some(stat) and stat.kind is not :file {
+    fail Refusal { message: "--out isn't an ordinary file" }
+  }
+
+  if @input_at(out) is some(input) {
+    fail Refusal { message: "--out is the same file as {input}" }
+  }
+
+  if is_same_file(out, "/dev/stderr", :ordinary) {
+    fail Refusal { message: "--out is the same file as standard error" }
+  }
+
+  if is_same_file(out, @gaps, :all_and_unmade) {
+    fail Refusal { message: "--out is the same file as --gaps" }
+  }
+}
+
+// Says which of the inputs this file is, or this stream has been redirected to.
+fn Files.input_at(self, written: Path) -> Text? {
+  if is_same_file(written, @recording else "/dev/stdin", :ordinary) { return "the recording" }
+  if is_same_file(written, @window, :ordinary) { "the window" } else { none }
+}
+
+fn Files.is_list_an_input(self) -> Bool {
+  is_same_file(@gaps, @recording, :all)
+    or (@recording is none and is_same_file(@gaps, "/dev/stdin", :all_but_devices))
+    or is_same_file(@gaps, @window, :all)
+}
+
+// Whether standard error is an input, or an --out that has something to lose.
+fn Files.would_messages_spoil_a_file(self) -> Bool {
+  if @input_at("/dev/stderr") is not none { return true }
+  @out is not none
+    and io.stat("/dev/stderr") is some(stat)
+    and stat.size > 0
+    and is_same_file("/dev/stderr", @out, :ordinary)
+}
 
 // It lasts until the file is closed, which it is however the run ends.
 fn lock(file: io.File, mode: system.Lock, name: Str) {

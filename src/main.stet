@@ -1,12 +1,11 @@
 // overlap-add --length N --hop N --window WINDOW [OPTIONS] PROGRAM [ARGUMENTS...]
 import cli
 import exec
-import file_details
 import io
 import sockets
 import system
 import tasks
-import ./destinations { InUse, Reserved }
+import ./destinations { Files, InUse, Refusal, Reserved, is_same_file }
 import ./output { GapList, Output, OutputLost }
 import ./pipeline { NeverWorked }
 import ./plan { Weight }
@@ -58,25 +57,13 @@ fn default_queue(length: Count) -> Count {
   max(32768.ceil_div(length), 4)
 }
 
-// Says which of the inputs this file is, or this stream has been redirected to. Only an ordinary
-// file counts, since a terminal or a socket keeps what's written apart from what's read.
-fn input_under(stream: Path, options: Options) -> Text? {
-  if io.stat(stream)?.kind != :file { return none }
-  if io.is_same_file(stream, options.input?.path() else "/dev/stdin") { return "the recording" }
-  if io.is_same_file(stream, try options.window_file?.path()) { "the window" } else { none }
-}
-
-fn would_overwrite_input(options: Options) -> Bool {
-  gaps = options.gaps else return false
-  (options.input is some(input) and io.is_same_file(gaps.path(), input.path()))
-    or (options.input is none and is_redirected(gaps.path(), "/dev/stdin"))
-    or (options.window_file is some(file) and io.is_same_file(gaps.path(), file.path()))
-}
-
-// Whether the shell has tied this stream to the file or pipe. Sharing a device, such as a terminal
-// or /dev/null, does no harm.
-fn is_redirected(file: Path, stream: Path) -> Bool {
-  io.stat(file) is some(stat) and stat.kind is not :char_device and io.is_same_file(file, stream)
+fn Options.files(self) -> Files {
+  Files {
+    recording: @input?.path(),
+    window: @window_file?.path(),
+    out: @out?.path(),
+    gaps: @gaps?.path(),
+  }
 }
 
 type GapsPlace = stderr | stdout | file(Reserved)
@@ -84,8 +71,8 @@ type GapsPlace = stderr | stdout | file(Reserved)
 // If a standard stream goes to this file, the rows have to join it. A second way into the file
 // would empty it, and have a position of its own, so that each would overwrite the other.
 fn place_for_gaps(file: Path, is_stdout_free: Bool) -> GapsPlace {
-  if is_redirected(file, "/dev/stderr") { return :stderr }
-  if is_stdout_free and is_redirected(file, "/dev/stdout") {
+  if is_same_file(file, "/dev/stderr", :all_but_devices) { return :stderr }
+  if is_stdout_free and is_same_file(file, "/dev/stdout", :all_but_devices) {
     :stdout
   } else {
     :file(Reserved(file, "--gaps"))
@@ -100,41 +87,6 @@ fn GapsPlace.open(edit self) -> GapList {
   }
 }
 
-// Says why the WAV can't go to this file, if it can't.
-fn objection_to(out: Path, options: Options) -> Text? {
-  if io.stat(out) is some(stat) and stat.kind is not :file { return "--out isn't an ordinary file" }
-  if input_under(out, options) is some(spoiled) { return "--out is the same file as {spoiled}" }
-  if io.is_same_file(out, "/dev/stderr") { return "--out is the same file as standard error" }
-
-  if are_one_file(out, try options.gaps?.path()) {
-    "--out is the same file as --gaps"
-  } else {
-    none
-  }
-}
-
-// Unlike `io.is_same_file`, this also holds of a file that's yet to be created, even through a
-// link.
-fn are_one_file(first: Path, second: Path) -> Bool {
-  if io.stat(first) is not none or io.stat(second) is not none {
-    return io.is_same_file(first, second)
-  }
-
-  (one, other) = (file_details.resolve_link(first), file_details.resolve_link(second))
-  io.is_within(one, other) and io.is_within(other, one)
-}
-
-// Whether a message would spoil an input, or what's in the file that a refused run has to leave
-// alone.
-fn must_stay_silent(options: Options) -> Bool {
-  if input_under("/dev/stderr", options) is not none { return true }
-  out = options.out?.path() else return false
-  io.stat("/dev/stderr") is some(stat)
-    and stat.kind is :file
-    and stat.size > 0
-    and io.is_same_file(out, "/dev/stderr")
-}
-
 fn read_window(options: Options) -> List<Weight> {
   if options.window_file is some(file) { return window.parse_weights(io.read_text(file.path())) }
   typed = options.window else panic("there's a window or a file of one")
@@ -145,20 +97,8 @@ fn run(options: Options, edit has_begun_wav: Bool) -> Ending {
   // No run exits with 0 or 1 until it has found that the input has nothing more.
   claim if succeeds and result is :complete | :has_gaps { Recording.finish returned _ }
 
-  if must_stay_silent(options) { return :refused }
-  if input_under("/dev/stdout", options) is some(spoiled) {
-    return complain(:refused, "standard output is the same file as {spoiled}")
-  }
-
-  if would_overwrite_input(options) { return complain(:refused, "--gaps is one of the inputs") }
-  if options.out is some(file) {
-    if objection_to(file.path(), options) is some(objection) {
-      return complain(:refused, objection)
-    }
-  } else if options.gaps is some(file) and is_redirected(file.path(), "/dev/stdout") {
-    return complain(:refused, "--gaps is the file that the samples go to")
-  }
-
+  files = options.files()
+  files.check()
   plan = window.plan_for(read_window(options), options.length, options.hop)
   reader = io.reader_or_stdin(options.input?.path())
 
@@ -176,7 +116,7 @@ fn run(options: Options, edit has_begun_wav: Bool) -> Ending {
   // This may wait for a pipe, so it comes after all that can be refused without it.
   var input = Recording.open(reader)
   if options.out is not none and input.sound is none {
-    return complain(:refused, "--out needs a WAV recording, and this one is text")
+    fail Refusal { message: "--out needs a WAV recording, and this one is text" }
   }
 
   // Neither file is emptied until this run has them both.
@@ -186,13 +126,11 @@ fn run(options: Options, edit has_begun_wav: Bool) -> Ending {
   // This comes last, so that any other refusal leaves the file alone.
   if edit out is some(reserved) {
     // On a disk that ignores case, two new names only show as one file once it exists.
-    if objection_to(reserved.path, options) is some(objection) {
-      return complain(:refused, objection)
-    }
+    files.check_out(reserved.path)
 
     // A signal here mustn't leave a new file with no header.
     wav_file = as_cleanup(() => reserved.open()) catch io.Error(cause) {
-      return complain(:refused, "can't create --out: {cause}")
+      fail Refusal { message: "can't create --out: {cause}" }
     }
 
     has_begun_wav = true
@@ -235,7 +173,8 @@ fn run_and_report(options: Options) -> Ending {
 
   var has_begun_wav = false
   run(options, edit has_begun_wav) catch failure {
-    if tasks.is_canceled() {
+    // After a signal, any failure but a refusal may only be its effect.
+    if tasks.is_canceled() and failure is not Refusal(_) {
       if options.out is not none and not has_begun_wav {
         Log.line("overlap-add: no WAV was begun, so --out is as it was")
       }
@@ -244,6 +183,7 @@ fn run_and_report(options: Options) -> Ending {
     }
 
     match failure {
+      Refusal(e) => if e.message is some(message) { complain(:refused, message) } else { :refused }
       BadWindow(e) => complain(:refused, e.message)
       BadLine(e) => complain(:refused, e.message)
       BadWav(e) => complain(:refused, e.message)
