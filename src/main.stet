@@ -5,8 +5,9 @@ import io
 import sockets
 import system
 import tasks
-import ./destinations { Files, InUse, Refusal, Reserved, is_same_file }
-import ./output { GapList, Output, OutputLost }
+import ./destinations { Files, InUse, Refusal, Reserved }
+import ./gap_list { GapList }
+import ./output { Output, OutputLost }
 import ./pipeline { NeverWorked }
 import ./plan { Weight }
 import ./pool { CannotStart, Interrupted, Pool }
@@ -66,27 +67,6 @@ fn Options.files(self) -> Files {
   }
 }
 
-type GapsPlace = stderr | stdout | file(Reserved)
-
-// If a standard stream goes to this file, the rows have to join it. A second way into the file
-// would empty it, and have a position of its own, so that each would overwrite the other.
-fn place_for_gaps(file: Path, is_stdout_free: Bool) -> GapsPlace {
-  if is_same_file(file, "/dev/stderr", :all_but_devices) { return :stderr }
-  if is_stdout_free and is_same_file(file, "/dev/stdout", :all_but_devices) {
-    :stdout
-  } else {
-    :file(Reserved(file, "--gaps"))
-  }
-}
-
-fn GapsPlace.open(edit self) -> GapList {
-  match edit self {
-    :stderr => :file(destinations.open_stderr())
-    :stdout => :stdout
-    :file(reserved) => :file(reserved.open())
-  }
-}
-
 fn read_window(options: Options) -> List<Weight> {
   if options.window_file is some(file) { return window.parse_weights(io.read_text(file.path())) }
   typed = options.window else panic("there's a window or a file of one")
@@ -102,9 +82,9 @@ fn run(options: Options, edit has_begun_wav: Bool) -> Ending {
   plan = window.plan_for(read_window(options), options.length, options.hop)
   reader = io.reader_or_stdin(options.input?.path())
 
-  var gaps = options.gaps.map(file => place_for_gaps(file.path(), options.out is not none))
+  var gaps = options.gaps.map(file => GapList.reserve(file.path(), options.out is not none))
   var out = options.out.map(file => Reserved(file.path(), "--out"))
-  _stdout_lock = if out is none or gaps is some(:stdout) {
+  _stdout_lock = if out is none or (gaps is some(list) and list.is_printed()) {
     destinations.share("/dev/stdout", "standard output")
   } else {
     none
@@ -120,7 +100,7 @@ fn run(options: Options, edit has_begun_wav: Bool) -> Ending {
   }
 
   // Neither file is emptied until this run has them both.
-  gap_list = if edit gaps is some(place) { some(place.open()) } else { none }
+  if edit gaps is some(list) { list.open() }
   var wav_file: io.File? = none
 
   // This comes last, so that any other refusal leaves the file alone.
@@ -137,7 +117,7 @@ fn run(options: Options, edit has_begun_wav: Bool) -> Ending {
   }
 
   var output = Output(input.channel_count, plan.normalizer, options.round)
-  if take gap_list is some(list) { output.list_gaps_in(list) }
+  if take gaps is some(list) { output.list_gaps_in(list) }
   if take wav_file is some(file) and input.sound is some(sound) {
     output.write_wav_to(file, sound.header.format)
   }

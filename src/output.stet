@@ -4,6 +4,7 @@ import io
 import system
 import ./backlog { Loss }
 import ./frames { ChannelCount, are_columns, frames_of }
+import ./gap_list { GapList }
 import ./mixer { Gap }
 import ./samples { lines, splits_between_frames }
 import ./wav_header { Format }
@@ -18,16 +19,12 @@ const max_write_bytes = 4096
 
 pub type OutputLost { pub cause: io.Error }
 
-pub type GapList = file(io.File) | stdout
-
 pub type Output {
   pub readonly channel_count: ChannelCount,
   pub readonly normalizer: Int,
   pub readonly rounds: Bool,
   pub readonly wav: Writer? = none,  // takes the frames in place of `text`
   gap_list: GapList? = none,
-  // whether the list was begun on standard output
-  pub readonly prints_gaps: ProofOnly<Bool> = proof_only(false),
   text: Text = "",
   written_bytes: Size = 0,               // how much of `text` has left
   pub readonly written_count: Size = 0,  // the frames that have left in full
@@ -45,9 +42,10 @@ pub type Output {
       and wav.counted == @written_count
   }
   claim every frame in @added { frame.size == @channel_count }
-  claim @prints_gaps or @gap_list is not some(:stdout)
   claim @added.size > 0 or @text.is_empty()
   claim @gaps.size == @channel_count and @has_gaps == any gaps in @gaps { gaps.size > 0 }
+
+pub spec fn Output.prints_gaps(self) -> Bool { @gap_list is some(list) and list.is_printed() }
 
 // The lines of the frames that have left, unless they went to a WAV.
 pub spec fn Output.written(self) -> [u8] {
@@ -74,13 +72,9 @@ pub fn Output.new(channel_count: ChannelCount, normalizer: Int, rounds: Bool) ->
 
 // Starts a list of gaps, as CSV. It replaces what a file holds, and is added to a stream.
 pub fn Output.list_gaps_in(edit self, take list: GapList) {
-  claim if succeeds { @prints_gaps == (old list is :stdout) }
-
-  if list is :file(file) and file.size() > 0 { file.resize(0) }
-  @prints_gaps = proof_only(list is :stdout)
+  list.empty()
+  list.add_heading(@channel_count) catch cause { fail OutputLost { cause } }
   @gap_list = list
-  heading = "first,last,reason{if @channel_count > 1 { ",channel" } else { "" }}\n"
-  as_cleanup(() => add_row(edit @gap_list, heading))
 }
 
 // Sends the frames to this file, as a WAV for a recording in this format.
@@ -177,40 +171,19 @@ fn Output.write_some_lines(edit self) {
 pub fn Output.report(edit self, channel: Int, gap: Gap, loss: Loss) {
   require 0 <= channel < @channel_count
   claim @gaps == (old @gaps).with_item_at(channel, (old @gaps)[channel] + [gap])
-  claim @prints_gaps or io.printed() == []
+  claim @prints_gaps() or io.printed() == []
 
   @has_gaps = true
   @gaps = proof_only(@gaps.with_item_at(channel, @gaps[channel] + [gap]))
   reason = system.unquoted_line(loss.reason())
-  var row = "{gap.first},{gap.last},{loss.reason()}"
-  if frames.number_of(channel, @channel_count) is some(number) {
-    Log.line("overlap-add: gap in channel {number}, samples {gap.first} to {gap.last}: {reason}")
-    row.add(",{number}")
+  number = frames.number_of(channel, @channel_count)
+  if number is some(shown) {
+    Log.line("overlap-add: gap in channel {shown}, samples {gap.first} to {gap.last}: {reason}")
   } else {
     Log.line("overlap-add: gap in samples {gap.first} to {gap.last}: {reason}")
   }
 
-  as_cleanup(() => add_row(edit @gap_list, "{row}\n"))
-}
-
-// A write that fails may leave part of the row, which would run into the next and name the wrong
-// samples. So that part is cut off, and if it can't be, the list ends there.
-fn add_row(edit list: GapList?, row: Str) {
-  match list.take() {
-    none => {}
-    some(:stdout) => {
-      io.write_stdout(row) catch cause { fail OutputLost { cause } }
-      list = :stdout
-    }
-    some(:file(file)) => {
-      size = file.size() catch cause { fail OutputLost { cause } }
-      file.write_at(size, row) catch cause {
-        file.resize(size) catch _ { fail OutputLost { cause } }
-        list = :file(file)
-        fail OutputLost { cause }
-      }
-
-      list = :file(file)
-    }
+  if edit @gap_list is some(list) {
+    list.add(gap, loss, number) catch cause { fail OutputLost { cause } }
   }
 }

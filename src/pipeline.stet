@@ -104,7 +104,7 @@ spec fn Pipeline.is_done(self, pool: Pool, output: Output) -> Bool {
 // Whether just the frames that have left have been printed, unless the list of gaps is what's
 // printed.
 spec fn has_printed_frames(output: Output) -> Bool {
-  output.prints_gaps or io.printed() == output.written()
+  output.prints_gaps() or io.printed() == output.written()
 }
 
 // Filters the whole recording, with at most `max_in_flight` chunks on their way at a time. It
@@ -122,9 +122,9 @@ pub fn run(
   proved require output.normalizer == plan.normalizer
     and output.channel_count == input.channel_count
   proved require output.added.size == 0 and not output.has_gaps
-  proved require output.wav is not none or not output.prints_gaps
+  proved require output.wav is not none or not output.prints_gaps()
   spec count = old input.channel_count
-  claim output.prints_gaps == old output.prints_gaps
+  claim output.prints_gaps() == old output.prints_gaps()
 
   // Chunks go in order of start and then channel, and have the labels that say so.
   claim are_in_order(pool.sent, plan, count)
@@ -339,7 +339,7 @@ fn Pipeline.settle_oldest(edit self, edit pool: Pool, edit output: Output) {
     identical(channel.cutter, (old @channels)[index].cutter)
   }
 
-  claim output.prints_gaps
+  claim output.prints_gaps()
     or has_printed(old output.written(), output.written())
     or (fails and io.write_stdout failed _)
   claim @is_sound(pool, output)
