@@ -28,7 +28,8 @@ pub fn GapList.reserve(path: Path, is_stdout_free: Bool) -> GapList {
   GapList { place }
 }
 
-pub fn GapList.is_printed(self) -> Bool { @place is :stdout }
+// Whether there's a list, and it goes to standard output.
+pub fn is_printed(list: GapList?) -> Bool { list is some(found) and found.place is :stdout }
 
 pub fn GapList.open(edit self) {
   match edit @place {
@@ -62,7 +63,7 @@ fn GapList.add_row(edit self, row: Str) {
 // samples. So that part is cut off, and if it can't be, the list ends there.
 fn GapList.write(edit self, row: Str) {
   @has_ended = true
-  if @is_printed() {
+  if @place is :stdout {
     io.write_stdout(row)
   } else {
     file = @file else panic("the list is opened before it's written")

@@ -13,6 +13,7 @@ import ./plan { Weight }
 import ./pool { CannotStart, Interrupted, Pool }
 import ./recording { BadLine, Recording }
 import ./wav_header { BadWav }
+import ./wav_writer { Writer }
 import ./window { BadWindow }
 
 type Count = Int where 1 <= it <= 1 << 31, "has to be from 1 to 2147483648"
@@ -84,7 +85,7 @@ fn run(options: Options, edit has_begun_wav: Bool) -> Ending {
 
   var gaps = options.gaps.map(file => GapList.reserve(file.path(), options.out is not none))
   var out = options.out.map(file => Reserved(file.path(), "--out"))
-  _stdout_lock = if out is none or (gaps is some(list) and list.is_printed()) {
+  _stdout_lock = if out is none or gap_list.is_printed(gaps) {
     destinations.share("/dev/stdout", "standard output")
   } else {
     none
@@ -116,12 +117,13 @@ fn run(options: Options, edit has_begun_wav: Bool) -> Ending {
     has_begun_wav = true
   }
 
-  var output = Output(input.channel_count, plan.normalizer, options.round)
-  if take gaps is some(list) { output.list_gaps_in(list) }
-  if take wav_file is some(file) and input.sound is some(sound) {
-    output.write_wav_to(file, sound.header.format)
+  wav = if take wav_file is some(file) and input.sound is some(sound) {
+    some(Writer(file, sound.header.format))
+  } else {
+    none
   }
 
+  var output = Output.start(input.channel_count, plan.normalizer, options.round, wav, gaps)
   queue = options.queue else default_queue(options.length)
   max_in_flight = options.workers * queue
   pipeline.run(

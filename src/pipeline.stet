@@ -10,7 +10,7 @@ import ./frames {
   place_of,
 }
 import ./mixer { Gap, are_totals }
-import ./output { Output, OutputLost, has_printed }
+import ./output { Output, OutputLost }
 import ./plan { Plan }
 import ./pool { CannotStart, Pool }
 import ./protocol { Label }
@@ -80,12 +80,13 @@ spec fn Pipeline.is_in_step(self, pool: Pool, output: Output) -> Bool {
 // Whether there's cause to give up, and every frame that no later chunk overlaps has been written.
 spec fn Pipeline.has_given_up(self, pool: Pool, output: Output) -> Bool {
   never_worked(pool.received, @give_up)
-    and output.written_count == min(first_in(@plan, @give_up / @channel_count), @frame_count())
+    and output.written_count() == min(first_in(@plan, @give_up / @channel_count), @frame_count())
 }
 
 // Whether every frame has been written that no chunk without an outcome overlaps.
 spec fn Pipeline.has_written_all(self, pool: Pool, output: Output) -> Bool {
-  output.written_count == min(first_in(@plan, pool.received.size / @channel_count), @frame_count())
+  output.written_count()
+    == min(first_in(@plan, pool.received.size / @channel_count), @frame_count())
 }
 
 spec fn Pipeline.is_done(self, pool: Pool, output: Output) -> Bool {
@@ -99,12 +100,6 @@ spec fn Pipeline.is_done(self, pool: Pool, output: Output) -> Bool {
       output.gaps[index],
     )
   }
-}
-
-// Whether just the frames that have left have been printed, unless the list of gaps is what's
-// printed.
-spec fn has_printed_frames(output: Output) -> Bool {
-  output.prints_gaps() or io.printed() == output.written()
 }
 
 // Filters the whole recording, with at most `max_in_flight` chunks on their way at a time. It
@@ -122,16 +117,14 @@ pub fn run(
   proved require output.normalizer == plan.normalizer
     and output.channel_count == input.channel_count
   proved require output.added.size == 0 and not output.has_gaps
-  proved require output.wav is not none or not output.prints_gaps()
   spec count = old input.channel_count
-  claim output.prints_gaps() == old output.prints_gaps()
 
   // Chunks go in order of start and then channel, and have the labels that say so.
   claim are_in_order(pool.sent, plan, count)
 
   // The output is the lines of the frames that have left. Each total is its own sample's, and comes
   // from its own channel's answers alone.
-  claim has_printed_frames(output) or (fails and io.write_stdout failed _)
+  claim output.has_printed_since(old output) or (fails and io.write_stdout failed _)
   claim every index in 0..count {
     are_totals(
       plan,
@@ -148,7 +141,7 @@ pub fn run(
   claim if succeeds {
     any Pipeline.stream(streamed, _, _, _, _) returned _ {
       streamed.channels.size == count and every index, channel in streamed.channels {
-        output.written_count == channel.cutter.recording.size
+        output.written_count() == channel.cutter.recording.size
           and is_complete(
             plan,
             channel.cutter.recording,
@@ -169,7 +162,7 @@ pub fn run(
           channel.cutter.recording,
           in_channel(pool.sent, count, index),
           in_channel(pool.received, count, index),
-          output.written_count,
+          output.written_count(),
           output.gaps[index],
         )
     }
@@ -182,14 +175,14 @@ pub fn run(
   // The output then has every frame that no later chunk overlaps, in any channel.
   claim every Pipeline.stream(streamed, _, _, _, _) failed _ {
     if fails NeverWorked(_) {
-      output.written_count == min(first_in(plan, give_up / count), streamed.frame_count())
+      output.written_count() == min(first_in(plan, give_up / count), streamed.frame_count())
     }
   }
 
   // So it does if the filter can't be started again.
   claim every Pipeline.stream(streamed, _, _, _, _) failed _ {
     if fails CannotStart(_) {
-      output.written_count
+      output.written_count()
         == min(first_in(plan, pool.received.size / count), streamed.frame_count())
     }
   }
@@ -237,10 +230,10 @@ fn Pipeline.stream(
   proved require max_in_flight >= 1 and input.channel_count == @channel_count
   proved require @round_count() == 0 and pool.sent.size == 0 and @is_in_step(pool, output)
   claim if succeeds {
-    @is_done(pool, output) and output.written_count == output.added.size
+    @is_done(pool, output) and output.written_count() == output.added.size
   }
 
-  claim has_printed_frames(output) or (fails and io.write_stdout failed _)
+  claim output.has_printed_since(old output) or (fails and io.write_stdout failed _)
   claim @is_sound(pool, output)
   claim if fails NeverWorked(_) { @has_given_up(pool, output) }
   claim if fails CannotStart(_) { @has_written_all(pool, output) }
@@ -253,7 +246,7 @@ fn Pipeline.stream(
   loop {
     // Between chunks, the parts agree on what's been done, and it's what has been printed. Every
     // chunk that has been cut has been sent, and the queues are within their limit.
-    invariant @is_in_step(pool, output) and has_printed_frames(output)
+    invariant @is_in_step(pool, output) and output.has_printed_since(old output)
     invariant pool.sent.size == @round_count() * @channel_count
     invariant pool.sent.size - pool.received.size <= max_in_flight
     invariant input.channel_count == @channel_count
@@ -265,7 +258,7 @@ fn Pipeline.stream(
     if chunks.is_empty() { break }
 
     for index, chunk in chunks {
-      invariant @is_in_step(pool, output) and has_printed_frames(output)
+      invariant @is_in_step(pool, output) and output.has_printed_since(old output)
       invariant pool.sent.size == (@round_count() - 1) * @channel_count + index
       invariant pool.sent.size - pool.received.size <= max_in_flight
       invariant @has_just_cut(chunks)
@@ -284,7 +277,7 @@ fn Pipeline.stream(
   pool.close()
   while pool.received_count < pool.sent_count {
     // The same goes on while the queues drain, with every planned chunk sent.
-    invariant @is_in_step(pool, output) and has_printed_frames(output)
+    invariant @is_in_step(pool, output) and output.has_printed_since(old output)
     invariant pool.sent.size == @round_count() * @channel_count
     invariant @round_count() == @plan.chunk_count(@frame_count())
 
@@ -339,9 +332,7 @@ fn Pipeline.settle_oldest(edit self, edit pool: Pool, edit output: Output) {
     identical(channel.cutter, (old @channels)[index].cutter)
   }
 
-  claim output.prints_gaps()
-    or has_printed(old output.written(), output.written())
-    or (fails and io.write_stdout failed _)
+  claim output.has_printed_since(old output) or (fails and io.write_stdout failed _)
   claim @is_sound(pool, output)
   claim if fails NeverWorked(_) { @has_given_up(pool, output) }
   claim if fails CannotStart(_) { @has_written_all(pool, output) }
@@ -406,8 +397,8 @@ fn Pipeline.finish(take self, edit output: Output) {
   spec sample_count = old @frame_count()
   claim every index, gaps in old output.gaps {
     output.gaps[index]
-      == if output.written_count < sample_count {
-        gaps + [Gap { first: output.written_count, last: sample_count - 1 }]
+      == if output.written_count() < sample_count {
+        gaps + [Gap { first: output.written_count(), last: sample_count - 1 }]
       } else {
         gaps
       }
@@ -415,9 +406,9 @@ fn Pipeline.finish(take self, edit output: Output) {
 
   frame_count = @frame_count()
   for channel in take @channels { channel.abandon() }
-  if output.written_count >= frame_count { return }
+  if output.written_count() >= frame_count { return }
 
-  rest = Gap { first: output.written_count, last: frame_count - 1 }
+  rest = Gap { first: output.written_count(), last: frame_count - 1 }
   var failure: OutputLost? = none
   for index in 0..output.channel_count {
     output.report(index, rest, :run_stopped) catch lost { failure = lost }
