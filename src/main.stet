@@ -3,10 +3,10 @@ import cli
 import exec
 import io
 import sockets
-import system
 import tasks
 import ./destinations { Files, InUse, Refusal, Reserved }
 import ./gap_list { GapList }
+import ./messages { command_name, say }
 import ./output { Output, OutputLost }
 import ./pipeline { NeverWorked }
 import ./plan { Weight }
@@ -142,8 +142,6 @@ fn run(options: Options, edit has_begun_wav: Bool) -> Ending {
   if output.has_gaps { :has_gaps } else { :complete }
 }
 
-fn say(message: Str) { Log.line("overlap-add: {system.unquoted_line(message)}") }
-
 fn complain(ending: Ending, message: Str) -> Ending {
   say(message)
   ending
@@ -158,7 +156,7 @@ fn run_and_report(options: Options) -> Ending {
     // After a signal, any failure but a refusal may only be its effect.
     if tasks.is_canceled() and failure is not Refusal(_) {
       if options.out is not none and not has_begun_wav {
-        Log.line("overlap-add: no WAV was begun, so --out is as it was")
+        say("no WAV was begun, so --out is as it was")
       }
 
       return complain(:cut_short, "interrupted")
@@ -183,7 +181,7 @@ fn run_and_report(options: Options) -> Ending {
 }
 
 fn main() -> u8 {
-  options = cli.read<Options>("overlap-add") catch e { return cli.report(e) }
+  options = cli.read<Options>(command_name) catch e { return cli.report(e) }
 
   // A signal only cancels the run, so that the chunks on their way are still reported.
   (ending, received) = sockets.until_signal([:int, :term, :hup], 5s, () => run_and_report(options))

@@ -1,10 +1,10 @@
 // Where the results go: the samples to standard output or a WAV, and the gaps to standard error and
 // to a list of their own, if there is one.
 import io
-import system
 import ./backlog { Loss }
 import ./frames { ChannelCount, are_columns, frames_of }
 import ./gap_list { GapList, is_printed }
+import ./messages { say }
 import ./mixer { Gap }
 import ./printer { Printer, has_printed }
 import ./samples { lines }
@@ -99,9 +99,7 @@ pub fn Output.start(
   }
 }
 
-fn warn_of_bad_wav(cause: io.Error) {
-  Log.line("overlap-add: --out couldn't be left as a valid WAV: {cause}")
-}
+fn warn_of_bad_wav(cause: io.Error) { say("--out couldn't be left as a valid WAV: {cause}") }
 
 pub fn Output.add(edit self, columns: [List<i128?>]) {
   proved require columns.size == @channel_count and are_columns(columns)
@@ -142,12 +140,12 @@ pub fn Output.report(edit self, channel: Int, gap: Gap, loss: Loss) {
 
   @has_gaps = true
   @gaps = proof_only(@gaps.with_item_at(channel, @gaps[channel] + [gap]))
-  reason = system.unquoted_line(loss.reason())
+  reason = loss.reason()
   number = frames.number_of(channel, @channel_count)
   if number is some(shown) {
-    Log.line("overlap-add: gap in channel {shown}, samples {gap.first} to {gap.last}: {reason}")
+    say("gap in channel {shown}, samples {gap.first} to {gap.last}: {reason}")
   } else {
-    Log.line("overlap-add: gap in samples {gap.first} to {gap.last}: {reason}")
+    say("gap in samples {gap.first} to {gap.last}: {reason}")
   }
 
   if edit @gap_list is some(list) {

@@ -9,6 +9,7 @@ import ./frames {
   ChannelCount, are_columns, column, columns_come_back, frames_of, in_channel, number_of, one_more,
   place_of,
 }
+import ./messages { say }
 import ./mixer { Gap, are_totals }
 import ./output { Output, OutputLost }
 import ./plan { Plan }
@@ -193,9 +194,7 @@ pub fn run(
     output.salvage()
 
     // The first failure sets the exit code, and the last gaps get logged either way.
-    pipeline.finish(edit output) catch lost {
-      Log.line("overlap-add: the list of gaps is incomplete: {lost.cause}")
-    }
+    pipeline.finish(edit output) catch lost { say("the list of gaps is incomplete: {lost.cause}") }
 
     fail failure
   }

@@ -2,9 +2,9 @@
 import children { Children }
 import exec { Exec }
 import streams { LineReader }
-import system
 import tasks
 import ./backlog { Backlog, Loss, Outcome, Queued, is_breakdown, is_own }
+import ./messages { say }
 import ./protocol { Label }
 import ./rules { shows_life }
 
@@ -169,7 +169,7 @@ pub fn Pool.finish(edit self) {
   require @is_closed, @received_count == @sent_count
 
   if not @serve_until(pool => pool.children.is_empty()) {
-    Log.line("overlap-add: stopping the workers that didn't exit at the end of their input")
+    say("stopping the workers that didn't exit at the end of their input")
     @children.stop_all()
   }
 }
@@ -263,7 +263,7 @@ fn Pool.read_answers(edit self, slot: Int, take bytes: List<u8>) {
     }
 
     if not replace(edit worker.has_strayed, true) {
-      Log.line("overlap-add: worker {slot + 1}: ignoring lines that answer no waiting chunk")
+      say("worker {slot + 1}: ignoring lines that answer no waiting chunk")
     }
   }
 
@@ -304,10 +304,10 @@ fn Pool.blame(edit self, slot: Int, loss: Loss) {
   debt = @workers[slot].backlog.abandon_process(loss)
   if loss is :exited(0) { return }
 
-  reason = system.unquoted_line(loss.reason())
+  reason = loss.reason()
   match debt {
-    :nothing_owed => Log.line("overlap-add: {reason}, but no chunk was lost")
-    :sent_again => Log.line("overlap-add: {reason}, so its chunks are sent again")
+    :nothing_owed => say("{reason}, but no chunk was lost")
+    :sent_again => say("{reason}, so its chunks are sent again")
     :oldest_lost => {}  // Its gap gives the reason.
   }
 }

@@ -1,6 +1,7 @@
 // Reads the frames that follow a WAV's header.
 import io
 import ./cutter { Sample }
+import ./messages { say }
 import ./wav_header { BadWav, Format, Header, SampleBytes }
 
 pub type Sound {
@@ -35,9 +36,9 @@ pub fn Sound.read(edit self, edit input: io.Reader, edit columns: [List<Sample>]
   if size == count * frame_bytes { return }
 
   if @unread_bytes is some(missing) and missing > 0 {
-    Log.line("overlap-add: the WAV is short: its sound ends {missing} bytes before its stated size")
+    say("the WAV is short: its sound ends {missing} bytes before its stated size")
   } else if size % frame_bytes != 0 {
-    Log.line("overlap-add: the WAV is short: its sound ends within a frame")
+    say("the WAV is short: its sound ends within a frame")
   }
 }
 
