@@ -4,8 +4,7 @@ import exec
 import io
 import sockets
 import tasks
-import ./destinations { Files, InUse, Refusal, Reserved }
-import ./gap_list { GapList }
+import ./destinations { Files, InUse, Refusal }
 import ./messages { command_name, say }
 import ./output { Output, OutputLost }
 import ./pipeline { NeverWorked }
@@ -13,7 +12,6 @@ import ./plan { Weight }
 import ./pool { CannotStart, Interrupted, Pool }
 import ./recording { BadLine, Recording }
 import ./wav_header { BadWav }
-import ./wav_writer { Writer }
 import ./window { BadWindow }
 
 type Count = Int where 1 <= it <= 1 << 31, "has to be from 1 to 2147483648"
@@ -74,71 +72,48 @@ fn read_window(options: Options) -> List<Weight> {
   window.weights_for(typed, options.length, options.hop)
 }
 
+// The steps go from what's harmless to what can't be undone, so that a run that's refused has done
+// as little as it can.
 fn run(options: Options, edit has_begun_wav: Bool) -> Ending {
   // No run exits with 0 or 1 until it has found that the input has nothing more.
-  claim if succeeds and result is :complete | :has_gaps { Recording.finish returned _ }
+  claim if succeeds { Recording.finish returned _ }
 
+  // 1. Look at the options, and change nothing.
   files = options.files()
-  files.check()
+  checked = files.check()
   plan = window.plan_for(read_window(options), options.length, options.hop)
-  reader = io.reader_or_stdin(options.input?.path())
+  reader = io.reader_or_stdin(files.recording)
 
-  var gaps = options.gaps.map(file => GapList.reserve(file.path(), options.out is not none))
-  var out = options.out.map(file => Reserved(file.path(), "--out"))
-  _stdout_lock = if out is none or gap_list.is_printed(gaps) {
-    destinations.share("/dev/stdout", "standard output")
-  } else {
-    none
-  }
-
+  // 2. Keep other runs out of this one's files, and only then start the filter.
+  locked = checked.lock()
   command = exec.any_program(options.program.setting(), options.arguments.texts())
   var pool = Pool.start(command, options.workers, plan.length(), options.timeout)
 
-  // This may wait for a pipe, so it comes after all that can be refused without it.
+  // 3. Read the recording's header, which may mean waiting for a pipe.
   var input = Recording.open(reader)
-  if options.out is not none and input.sound is none {
-    fail Refusal { message: "--out needs a WAV recording, and this one is text" }
-  }
 
-  // Neither file is emptied until this run has them both.
-  if edit gaps is some(list) { list.open() }
-  var wav_file: io.File? = none
+  // 4. Create the files that are missing. Neither is emptied until this run has them both.
+  opened = locked.open(input.sound?.header.format)
+  has_begun_wav = opened.wav is not none
+  var output = Output.start(
+    input.channel_count,
+    plan.normalizer,
+    options.round,
+    take opened.wav,
+    take opened.gaps,
+  )
 
-  // This comes last, so that any other refusal leaves the file alone.
-  if edit out is some(reserved) {
-    // On a disk that ignores case, two new names only show as one file once it exists.
-    files.check_out(reserved.path)
-
-    // A signal here mustn't leave a new file with no header.
-    wav_file = as_cleanup(() => reserved.open()) catch io.Error(cause) {
-      fail Refusal { message: "can't create --out: {cause}" }
-    }
-
-    has_begun_wav = true
-  }
-
-  wav = if take wav_file is some(file) and input.sound is some(sound) {
-    some(Writer(file, sound.header.format))
-  } else {
-    none
-  }
-
-  var output = Output.start(input.channel_count, plan.normalizer, options.round, wav, gaps)
-  queue = options.queue else default_queue(options.length)
-  max_in_flight = options.workers * queue
-  pipeline.run(
-    plan,
-    edit input,
-    edit pool,
-    edit output,
-    max_in_flight,
-    options.give_up,
-  ) catch failure {
+  // 5. Filter the recording, and see what follows it.
+  max_in_flight = options.workers * (options.queue else default_queue(options.length))
+  {
+    pipeline.run(plan, edit input, edit pool, edit output, max_in_flight, options.give_up)
+    input.finish()
+  } catch failure {
+    // A bad line is named whether it's the failure, or the run stopped early after reaching it.
     if input.bad_line is some(bad) { say(bad.message) }
     fail failure
   }
 
-  input.finish()
   if output.has_gaps { :has_gaps } else { :complete }
 }
 
@@ -165,7 +140,7 @@ fn run_and_report(options: Options) -> Ending {
     match failure {
       Refusal(e) => if e.message is some(message) { complain(:refused, message) } else { :refused }
       BadWindow(e) => complain(:refused, e.message)
-      BadLine(e) => complain(:refused, e.message)
+      BadLine(_) => :refused  // `run` has named it.
       BadWav(e) => complain(:refused, e.message)
       CannotStart(e) => complain(:refused, "can't start {options.program.text()}: {e.reason}")
       InUse(e) => complain(:refused, "{e.name} is in use by another run")
