@@ -78,12 +78,6 @@ spec fn Pipeline.is_in_step(self, pool: Pool, output: Output) -> Bool {
     and not never_worked(pool.received, @give_up)
 }
 
-// Whether there's cause to give up, and every frame that no later chunk overlaps has been written.
-spec fn Pipeline.has_given_up(self, pool: Pool, output: Output) -> Bool {
-  never_worked(pool.received, @give_up)
-    and output.written_count() == min(first_in(@plan, @give_up / @channel_count), @frame_count())
-}
-
 // Whether every frame has been written that no chunk without an outcome overlaps.
 spec fn Pipeline.has_written_all(self, pool: Pool, output: Output) -> Bool {
   output.written_count()
@@ -173,16 +167,10 @@ pub fn run(
   claim if fails NeverWorked(_) { never_worked(pool.received, give_up) }
   claim if never_worked(pool.received, give_up) { fails and pool.received.size == give_up }
 
-  // The output then has every frame that no later chunk overlaps, in any channel.
+  // If it gives up, or the filter can't be started again, the output has every frame that no later
+  // chunk overlaps, in any channel.
   claim every Pipeline.stream(streamed, _, _, _, _) failed _ {
-    if fails NeverWorked(_) {
-      output.written_count() == min(first_in(plan, give_up / count), streamed.frame_count())
-    }
-  }
-
-  // So it does if the filter can't be started again.
-  claim every Pipeline.stream(streamed, _, _, _, _) failed _ {
-    if fails CannotStart(_) {
+    if fails NeverWorked(_) | CannotStart(_) {
       output.written_count()
         == min(first_in(plan, pool.received.size / count), streamed.frame_count())
     }
@@ -234,8 +222,8 @@ fn Pipeline.stream(
 
   claim output.has_printed_since(old output) or (fails and io.write_stdout failed _)
   claim @is_sound(pool, output)
-  claim if fails NeverWorked(_) { @has_given_up(pool, output) }
-  claim if fails CannotStart(_) { @has_written_all(pool, output) }
+  claim if fails NeverWorked(_) | CannotStart(_) { @has_written_all(pool, output) }
+  claim if fails NeverWorked(_) { never_worked(pool.received, @give_up) }
   claim if never_worked(pool.received, @give_up) { fails and pool.received.size == @give_up }
 
   // The stream is held back while the queues are full.
@@ -333,8 +321,8 @@ fn Pipeline.settle_oldest(edit self, edit pool: Pool, edit output: Output) {
 
   claim output.has_printed_since(old output) or (fails and io.write_stdout failed _)
   claim @is_sound(pool, output)
-  claim if fails NeverWorked(_) { @has_given_up(pool, output) }
-  claim if fails CannotStart(_) { @has_written_all(pool, output) }
+  claim if fails NeverWorked(_) | CannotStart(_) { @has_written_all(pool, output) }
+  claim if fails NeverWorked(_) { never_worked(pool.received, @give_up) }
   claim if never_worked(pool.received, @give_up) { fails and pool.received.size == @give_up }
 
   index = pool.received_count % @channel_count
