@@ -38,8 +38,8 @@ pub table is_breakdown(loss: Loss) -> Bool {
 
 pub type Outcome = answered(List<Int>) | lost(Loss)
 
-// What became of the chunks that a process owed when it was given up on.
-pub type Debt = nothing_owed | sent_again | oldest_lost
+// What became of the chunks that a process owed when it was abandoned.
+pub type Debt = nothing_owed | sent_again | excused | oldest_lost
 
 type Request { label: Label, line: Text }
 
@@ -56,8 +56,7 @@ pub type Backlog {
   pub readonly sent_count: Size = 0,  // how many of `unanswered` the current process has been given
   pub readonly has_answered: Bool = false,  // whether it has answered any chunk, even badly
   pub readonly resend_count: Size = 0,  // how many processes were abandoned owing chunks
-  was_recalled: Bool = false,  // whether `recall` has been used since the last outcome
-  recall_count: Size = 0,
+  has_excused: Bool = false,  // whether a process has been excused since the last outcome
 }
   // A chunk is in just one place: popped, waiting to be popped, or unanswered.
   claim @outcomes.size <= @decided.size and @decided.size + @unanswered.size == @pushed.size
@@ -74,9 +73,10 @@ pub type Backlog {
     index = @decided.size - @outcomes.size + i
     entry.0 == @pushed[index].label and entry.1 == @decided[index]
   }
-  // No chunk is sent again forever, since each time takes one more chunk with an outcome.
-  claim @resend_count + (if @has_answered { 1 } else { 0 }) <= @decided.size
-  claim @recall_count <= @decided.size + if @was_recalled { 1 } else { 0 }
+  // No chunk is sent again forever. Each outcome allows for that twice: once for the process that
+  // answered or lost it, and once for a process that's excused.
+  claim @resend_count + (if @has_answered { 1 } else { 0 })
+    <= 2 * @decided.size + if @has_excused { 1 } else { 0 }
   // No chunk gets another's answer.
   claim every i, outcome in @decided { is_own(outcome, @pushed[i].label, @accepted) }
 
@@ -156,43 +156,46 @@ spec fn outcome_of(answer: Answer) -> Outcome {
   if answer.values is some(values) { :answered(values) } else { :lost(:bad_answer) }
 }
 
-// Gives up on the process, and leaves what it owes to be sent again. If it hadn't answered any
-// chunk, or had to be stopped, its oldest is lost, since that may be what broke it. So a run always
-// moves on.
-pub fn Backlog.abandon_process(edit self, loss: Loss) -> Debt {
+// Whether the process is about to lose a chunk that no other process has been excused from.
+pub fn Backlog.can_excuse(self) -> Bool {
+  @sent_count > 0 and not @has_answered and not @has_excused
+}
+
+// Leaves what the process owes to be sent again. If it hadn't answered any chunk, or had to be
+// stopped, its oldest is lost, since that may be what broke it. So a run always moves on. A process
+// whose filter never began can be excused from that, but only once for each chunk.
+pub fn Backlog.abandon_process(edit self, loss: Loss, is_excused: Bool = false) -> Debt {
+  require not is_excused or @can_excuse()
+
   // A process can only lose a chunk that it was given, and not by ending once it has answered one.
   claim (result is :nothing_owed) == (old @sent_count == 0)
   claim (result is :sent_again)
     == (old @sent_count > 0 and old @has_answered and loss is :exited(_) | :killed(_))
+  claim (result is :excused) == is_excused
   claim @decided
     == if result is :oldest_lost { old @decided + [Outcome.lost(loss)] } else { old @decided }
   claim @resend_count == old @resend_count + if result is :nothing_owed { 0 } else { 1 }
   claim @sent_count == 0 and @pushed == old @pushed and @popped_count() == old @popped_count()
 
-  // The next process gets no credit for this one's answers.
+  // The next process gets no credit for this one's answers, and no second excuse.
   claim not @has_answered
+  claim if is_excused { @has_excused }
 
   had_answered = replace(edit @has_answered, false)
   if replace(edit @sent_count, 0) == 0 { return :nothing_owed }
 
-  is_spared = had_answered and loss is :exited(_) | :killed(_)
-  if not is_spared { @decide_oldest(:lost(loss)) }
+  debt: Debt = if is_excused {
+    @has_excused = true
+    :excused
+  } else if had_answered and loss is :exited(_) | :killed(_) {
+    :sent_again
+  } else {
+    @decide_oldest(:lost(loss))
+    :oldest_lost
+  }
+
   @resend_count += 1
-  if is_spared { :sent_again } else { :oldest_lost }
-}
-
-pub fn Backlog.can_recall(self) -> Bool {
-  @sent_count > 0 and not @has_answered and not @was_recalled
-}
-
-// Takes back what a process owes, because its filter never began.
-pub fn Backlog.recall(edit self) {
-  require @can_recall()
-  claim @sent_count == 0 and @pushed == old @pushed and @decided == old @decided
-
-  @sent_count = 0
-  @was_recalled = true
-  @recall_count += 1
+  debt
 }
 
 fn Backlog.decide_oldest(edit self, take outcome: Outcome) {
@@ -203,7 +206,7 @@ fn Backlog.decide_oldest(edit self, take outcome: Outcome) {
   @decided = proof_only(@decided + [outcome])
   request = @unanswered.pop_front() else panic("a chunk is unanswered")
   @outcomes.push_back((request.label, outcome))
-  @was_recalled = false
+  @has_excused = false
 }
 
 pub fn Backlog.has_outcome(self) -> Bool { not @outcomes.is_empty() }

@@ -80,6 +80,21 @@ test "after any answer, an ending loses nothing, but the next process has to ans
   expect backlog.pop() == (at(2), :lost(ending))
 }
 
+test "a process that's excused loses nothing, but each chunk allows for only one excuse" {
+  var backlog = backlog_of([0, 2])
+  for start in [0, 2] {
+    expect not backlog.can_excuse()
+    owed = backlog.send_up_to(9)
+    expect backlog.can_excuse()
+    expect backlog.abandon_process(:exited(127), is_excused: true) == :excused
+    expect backlog.pop() is none and backlog.send_up_to(9) == owed
+
+    expect not backlog.can_excuse()
+    expect backlog.abandon_process(:exited(127)) == :oldest_lost
+    expect backlog.pop() == (at(start), :lost(:exited(127)))
+  }
+}
+
 test "a process that has to be stopped loses its oldest chunk, whatever it has answered" {
   loss = each(Loss.timed_out, :endless_line, :needs_terminal)
   var backlog = backlog_of([0, 2])

@@ -14,11 +14,14 @@ const max_queued_bytes = 256 << 10
 pub type CannotStart { pub reason: Text }
 pub type Interrupted {}
 
-// A process that's `stopping` has been given up on, so nothing more that it says or does counts.
+// A process that's `stopping` is being replaced, so nothing more that it says or does counts.
 type Process = running | stopping | gone
 
 // The command is the same for every worker, so none is started again until `retry_at`.
 type FailedStart { cause: CannotStart, retry_at: MonotonicTime }
+
+// What a worker's oldest chunk is waiting for. It's a new wait each time that the chunk is resent.
+type Wait = for_start | for_answer(resend_count: Size) | over
 
 type Worker {
   backlog: Backlog = Backlog(),
@@ -131,23 +134,7 @@ pub fn Pool.receive(edit self, label: Label) -> Outcome {
   claim if succeeds and result is :answered(values) { values.size == @length }
 
   slot = @received_count % @workers.size
-  while not @workers[slot].backlog.has_outcome() {
-    // If the chunk is sent again, its new process gets the whole timeout, however long it took to
-    // start one.
-    resend_count = @workers[slot].backlog.resend_count
-    was_held_up = @hold_up(slot) is not none
-    is_in_time = @serve_until(pool => {
-      queue = pool.workers[slot].backlog
-      queue.has_outcome()
-        or queue.resend_count > resend_count
-        or (pool.hold_up(slot) is not none) != was_held_up
-    })
-
-    if is_in_time { continue }
-    if @hold_up(slot) is some(cause) { fail cause }
-    @give_up(slot, :timed_out)
-  }
-
+  @wait_for_outcome(slot)
   (found, outcome) = @workers[slot].backlog.pop() else panic("the chunk has an outcome")
   if found != label { panic("outcomes come in the order of their chunks") }
   if @breakdown_count == @received_count and outcome is :lost(loss) and is_breakdown(loss) {
@@ -159,9 +146,25 @@ pub fn Pool.receive(edit self, label: Label) -> Outcome {
   outcome
 }
 
-// Why this worker has no process, if that's because the filter can't be started.
-fn Pool.hold_up(self, slot: Int) -> CannotStart? {
-  if @workers[slot].process is :gone { @failed_start?.cause } else { none }
+// Each new wait gets the whole timeout. So a chunk that's sent again does, however long it took to
+// start a process for it.
+fn Pool.wait_for_outcome(edit self, slot: Int) {
+  loop {
+    wait = @current_wait(slot)
+    if wait is :over { return }
+    is_in_time = @serve_until(pool => pool.current_wait(slot) != wait)
+    if is_in_time { continue }
+
+    if wait is :for_start and @failed_start is some(failed) { fail failed.cause }
+    @stop_process(slot, :timed_out)
+  }
+}
+
+fn Pool.current_wait(self, slot: Int) -> Wait {
+  worker = @workers[slot]
+  if worker.backlog.has_outcome() { return :over }
+  if worker.process is :gone and @failed_start is not none { return :for_start }
+  :for_answer(worker.backlog.resend_count)
 }
 
 // Gives the workers time to exit once they've answered everything.
@@ -267,47 +270,60 @@ fn Pool.read_answers(edit self, slot: Int, take bytes: List<u8>) {
     }
   }
 
-  @give_up(slot, :endless_line)
+  @stop_process(slot, :endless_line)
 }
 
-fn Pool.give_up(edit self, slot: Int, loss: Loss) {
+// Stops a process that has broken down. The worker gets a new one once it has ended.
+fn Pool.stop_process(edit self, slot: Int, loss: Loss) {
   edit worker = @workers[slot]
   if worker.process is not :running { return }
   worker.process = :stopping
   @children.stop(slot)
-  @blame(slot, loss)
+  @settle_debt(slot, loss, is_excused: false)
 }
 
 fn Pool.note_exit(edit self, slot: Int, status: exec.ExitStatus) {
   if replace(edit @workers[slot].process, :gone) is not :running { return }
 
-  // A script can go missing after its interpreter has started, which then exits with one of these
-  // codes. The next start tells that from a crash.
-  if status is :exited(2 | 126 | 127)
-      and @workers[slot].backlog.can_recall()
-      and not @restart(slot) {
-    @workers[slot].backlog.recall()
-    return
+  // Only another start tells a script that has gone missing from one that crashed.
+  var is_excused = false
+  if may_have_lacked_script(status) and @workers[slot].backlog.can_excuse() {
+    has_restarted = @restart(slot)
+    is_excused = not has_restarted
   }
 
-  @blame(slot, match status {
+  @settle_debt(slot, loss_for(status), is_excused)
+}
+
+// The exit codes of an interpreter whose script goes missing just after it has started.
+const cannot_open_script = 2  // from Python, and from some shells
+const cannot_run_script = 126
+const cannot_find_script = 127
+
+fn may_have_lacked_script(status: exec.ExitStatus) -> Bool {
+  status is :exited(code) and [cannot_open_script, cannot_run_script, cannot_find_script].has(code)
+}
+
+fn loss_for(status: exec.ExitStatus) -> Loss {
+  match status {
     :exited(code) => :exited(code)
     :killed(signal) => :killed(signal)
     :failed(_) => :out_of_reach
     :not_runnable => panic("only a process that has started is added")
     :needs_terminal => :needs_terminal
     :timed_out | :too_large | :canceled => panic("only a worker that's stopping is cut short")
-  })
+  }
 }
 
-fn Pool.blame(edit self, slot: Int, loss: Loss) {
-  debt = @workers[slot].backlog.abandon_process(loss)
+// Decides what becomes of the chunks that a process owed, and warns of an ending that lost none.
+fn Pool.settle_debt(edit self, slot: Int, loss: Loss, is_excused: Bool) {
+  debt = @workers[slot].backlog.abandon_process(loss, is_excused)
   if loss is :exited(0) { return }
 
-  reason = loss.reason()
   match debt {
-    :nothing_owed => say("{reason}, but no chunk was lost")
-    :sent_again => say("{reason}, so its chunks are sent again")
+    :nothing_owed => say("{loss.reason()}, but no chunk was lost")
+    :sent_again => say("{loss.reason()}, so its chunks are sent again")
+    :excused => {}      // A filter that can't be started is waited for in silence.
     :oldest_lost => {}  // Its gap gives the reason.
   }
 }
