@@ -5,11 +5,12 @@ import io
 import sockets
 import tasks
 import ./destinations { Files, InUse, Refusal }
+import ./launcher { CannotStart }
 import ./messages { command_name, say }
 import ./output { Output, OutputLost }
 import ./pipeline { NeverWorked }
 import ./plan { Weight }
-import ./pool { CannotStart, Interrupted, Pool }
+import ./pool { Interrupted, Pool }
 import ./recording { BadLine, Recording }
 import ./wav_header { BadWav }
 import ./window { BadWindow }

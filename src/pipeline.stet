@@ -9,11 +9,12 @@ import ./frames {
   ChannelCount, are_columns, column, columns_come_back, frames_of, in_channel, number_of, one_more,
   place_of,
 }
+import ./launcher { CannotStart }
 import ./messages { say }
 import ./mixer { Gap, are_totals }
 import ./output { Output, OutputLost }
 import ./plan { Plan }
-import ./pool { CannotStart, Pool }
+import ./pool { Pool }
 import ./protocol { Label }
 import ./recording { Recording }
 import ./rules { answers_of, are_in_order, first_in, is_complete, is_cut_short, never_worked }

@@ -4,6 +4,7 @@ import exec { Exec }
 import streams { LineReader }
 import tasks
 import ./backlog { Backlog, Loss, Outcome, Queued, is_breakdown, is_own }
+import ./launcher { Launcher, may_have_lacked_script }
 import ./messages { say }
 import ./protocol { Label }
 import ./rules { shows_life }
@@ -11,14 +12,10 @@ import ./rules { shows_life }
 // Keeps a worker's pipe topped up. The lines beyond this wait in its backlog.
 const max_queued_bytes = 256 << 10
 
-pub type CannotStart { pub reason: Text }
 pub type Interrupted {}
 
 // A process that's `stopping` is being replaced, so nothing more that it says or does counts.
 type Process = running | stopping | gone
-
-// The command is the same for every worker, so none is started again until `retry_at`.
-type FailedStart { cause: CannotStart, retry_at: MonotonicTime }
 
 // What a worker's oldest chunk is waiting for. It's a new wait each time that the chunk is resent.
 type Wait = for_start | for_answer(resend_count: Size) | over
@@ -31,12 +28,11 @@ type Worker {
 }
 
 pub type Pool {
-  command: Command,
+  launcher: Launcher,
   pub readonly length: Size,
   timeout: Duration,
   children: Children<Int>,
   workers: List<Worker>,
-  failed_start: FailedStart? = none,  // the latest start, if it failed
   pub readonly is_closed: Bool = false,
   pub readonly sent_count: Size = 0,
   pub readonly received_count: Size = 0,
@@ -70,20 +66,12 @@ spec fn turns(count: Int, slot: Int, worker_count: Int) -> Int {
   count / worker_count + if slot < count % worker_count { 1 } else { 0 }
 }
 
-fn start_process(edit processes: Children<Int>, slot: Int, command: Command) {
-  // As a tree, a worker that's a script leaves nothing running when it's stopped.
-  options = exec.Start { input: :pipe, output: :pipe, error: :inherit, group: :tree(0s) }
-  started = exec.start(command, options)
-  match started {
-    :started(_) => _ = processes.add(slot, started)
-    :not_runnable => fail CannotStart { reason: "it isn't a program" }
-    :failed(cause) => fail CannotStart { reason: "{cause}" }
-  }
-}
-
 fn line_reader(length: Size) -> LineReader {
   LineReader.new_fail_fast(protocol.max_answer_bytes(length))
 }
+
+// A wait never counts for more than this, so Ctrl-Z uses up little of the timeout.
+fn longest_wait(timeout: Duration) -> Duration { min(max(timeout / 10, 1ms), 1s) }
 
 // `length` is that of a chunk, and `timeout` is how long to wait for one answer, or for a
 // filter that can't be started again.
@@ -93,11 +81,12 @@ pub fn Pool.start(command: Command, worker_count: Size, length: Size, timeout: D
     result.length == length and result.sent.size == 0 and not result.is_closed
   }
 
+  launcher = Launcher(command, pause: min(longest_wait(timeout), 100ms))
   var processes = Children<Int>.new(max_queued_bytes)
-  for slot in 0..worker_count { start_process(edit processes, slot, command) }
+  for slot in 0..worker_count { launcher.start(edit processes, slot) }
 
   workers = List.filled_by(worker_count, _ => Worker { lines: line_reader(length) })
-  Pool { command, length, timeout, children: processes, workers }
+  Pool { launcher, length, timeout, children: processes, workers }
 }
 
 // Queues a chunk for the worker whose turn it is. It never waits, so it's the caller that limits
@@ -155,7 +144,7 @@ fn Pool.wait_for_outcome(edit self, slot: Int) {
     is_in_time = @serve_until(pool => pool.current_wait(slot) != wait)
     if is_in_time { continue }
 
-    if wait is :for_start and @failed_start is some(failed) { fail failed.cause }
+    if wait is :for_start and @launcher.failure() is some(cause) { fail cause }
     @stop_process(slot, :timed_out)
   }
 }
@@ -163,7 +152,7 @@ fn Pool.wait_for_outcome(edit self, slot: Int) {
 fn Pool.current_wait(self, slot: Int) -> Wait {
   worker = @workers[slot]
   if worker.backlog.has_outcome() { return :over }
-  if worker.process is :gone and @failed_start is not none { return :for_start }
+  if worker.process is :gone and @launcher.failure() is not none { return :for_start }
   :for_answer(worker.backlog.resend_count)
 }
 
@@ -177,12 +166,6 @@ pub fn Pool.finish(edit self) {
   }
 }
 
-// A wait never counts for more than this, so Ctrl-Z uses up little of the timeout.
-fn Pool.longest_wait(self) -> Duration { min(max(@timeout / 10, 1ms), 1s) }
-
-// How long to leave between tries of a filter that can't be started.
-fn Pool.pause(self) -> Duration { min(@longest_wait(), 100ms) }
-
 // Returns false if the timeout ran out first. Only time that's spent here counts, so a slow reader
 // of our output can't cause a gap.
 fn Pool.serve_until(edit self, is_done: fn(Pool) -> Bool) -> Bool {
@@ -195,11 +178,11 @@ fn Pool.serve_until(edit self, is_done: fn(Pool) -> Bool) -> Bool {
     for slot in 0..@workers.size { @feed(slot) }
 
     began = Clock.monotonic()
-    longest_wait = if @failed_start is none { @longest_wait() } else { @pause() }
-    tasks.limit_waits(min(left, longest_wait), () => @children.wait())
+    limit = if @launcher.failure() is none { longest_wait(@timeout) } else { @launcher.pause }
+    tasks.limit_waits(min(left, limit), () => @children.wait())
     while not tasks.is_canceled() and @children.next() is some(event) { @handle(event) }
     if tasks.is_canceled() { fail Interrupted {} }
-    left -= min(Clock.monotonic() - began, longest_wait)
+    left -= min(Clock.monotonic() - began, limit)
   }
 
   true
@@ -234,14 +217,7 @@ fn Pool.feed(edit self, slot: Int) {
 
 // Returns false if the worker has to stay without a process for now. It then owes no chunk.
 fn Pool.restart(edit self, slot: Int) -> Bool {
-  if @failed_start is some(failed) and Clock.monotonic() < failed.retry_at { return false }
-
-  start_process(edit @children, slot, @command) catch cause {
-    @failed_start = FailedStart { cause, retry_at: Clock.monotonic() + @pause() }
-    return false
-  }
-
-  @failed_start = none
+  if not @launcher.restart(edit @children, slot) { return false }
   @workers[slot].process = :running
   @workers[slot].lines = line_reader(@length)
   true
@@ -293,15 +269,6 @@ fn Pool.note_exit(edit self, slot: Int, status: exec.ExitStatus) {
   }
 
   @settle_debt(slot, loss_for(status), is_excused)
-}
-
-// The exit codes of an interpreter whose script goes missing just after it has started.
-const cannot_open_script = 2  // from Python, and from some shells
-const cannot_run_script = 126
-const cannot_find_script = 127
-
-fn may_have_lacked_script(status: exec.ExitStatus) -> Bool {
-  status is :exited(code) and [cannot_open_script, cannot_run_script, cannot_find_script].has(code)
 }
 
 fn loss_for(status: exec.ExitStatus) -> Loss {

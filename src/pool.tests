@@ -1,6 +1,7 @@
 import exec { FakeExec, FakeStreams, Script, ScriptStep, Scripts }
 import sim
 import system { FakeLog }
+import ./launcher { CannotStart }
 
 with Exec, Scripts = FakeExec.new(), Net = FakeStreams.new()
 
