@@ -136,7 +136,8 @@ pub fn Output.salvage(edit self) {
 pub fn Output.report(edit self, channel: Int, gap: Gap, loss: Loss) {
   require 0 <= channel < @channel_count
   claim @gaps == (old @gaps).with_item_at(channel, (old @gaps)[channel] + [gap])
-  claim @has_printed_since(old self) and @written() == old @written()
+  claim @written_count() == old @written_count() and @written() == old @written()
+  claim @has_printed_since(old self)
 
   @has_gaps = true
   @gaps = proof_only(@gaps.with_item_at(channel, @gaps[channel] + [gap]))

@@ -181,6 +181,7 @@ pub fn run(
   pipeline.stream(edit input, edit pool, edit output, max_in_flight) catch failure {
     proof frames_so_far(pipeline, pool, output)
     output.salvage()
+    proof last_gaps_cut_it_short(pipeline, pool, output)
 
     // The first failure sets the exit code, and the last gaps get logged either way.
     pipeline.finish(edit output) catch lost { say("the list of gaps is incomplete: {lost.cause}") }
@@ -378,18 +379,19 @@ fn Pipeline.receive(edit self, index: Int, edit pool: Pool, edit output: Output)
   }
 }
 
+spec fn with_last_gap(gaps: [Gap], written_count: Size, sample_count: Size) -> [Gap] {
+  if written_count >= sample_count { return gaps }
+  gaps + [Gap { first: written_count, last: sample_count - 1 }]
+}
+
 // If the run stopped early, all that was cut and didn't reach the output is one last gap in each
 // channel. They're all reported, even if the list can't take one.
 fn Pipeline.finish(take self, edit output: Output) {
   proved require output.channel_count == @channel_count
   spec sample_count = old @frame_count()
+  claim output.written_count() == old output.written_count()
   claim every index, gaps in old output.gaps {
-    output.gaps[index]
-      == if output.written_count() < sample_count {
-        gaps + [Gap { first: output.written_count(), last: sample_count - 1 }]
-      } else {
-        gaps
-      }
+    output.gaps[index] == with_last_gap(gaps, output.written_count(), sample_count)
   }
 
   frame_count = @frame_count()

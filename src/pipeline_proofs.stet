@@ -134,3 +134,21 @@ proof fn drained_run_is_complete(pipeline: Pipeline, pool: Pool, output: Output)
 
   claim pipeline.is_done(pool, output)
 }
+
+// Wherever a run stops, the last gaps account for all that was cut and not written.
+proof fn last_gaps_cut_it_short(pipeline: Pipeline, pool: Pool, output: Output) {
+  spec count = pipeline.channel_count
+
+  require pipeline.is_sound(pool, output), output.written_count() <= pipeline.frame_count()
+
+  claim every index, channel in pipeline.channels {
+    is_cut_short(
+      pipeline.plan,
+      channel.cutter.recording,
+      in_channel(pool.sent, count, index),
+      in_channel(pool.received, count, index),
+      output.written_count(),
+      with_last_gap(output.gaps[index], output.written_count(), pipeline.frame_count()),
+    )
+  }
+}
