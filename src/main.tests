@@ -6,7 +6,7 @@ import server/scenarios {
   CommandResult, check_concurrent, main_host, read_file, read_file_bytes, run_command,
   start_command, write_file,
 }
-import ./fake_filters { crashes_at, garbles_at, hangs_at, run_filter, skips_at }
+import ./fake_filters { Act, acting, moody_acts, run_filter }
 import ./model
 import ./wav_files { FloatWav, le, plain_fields, read_floats, riff, section, wav }
 
@@ -317,9 +317,8 @@ test "with any window, pool and failures, the result is the model's" (
   with_tool(() => {
     options = "{window_options(weights, hop)} --workers {workers} --queue {queue}"
     found = run_command("{options} moody", lines_of(recording))
-    expect without_reasons(found) == model.expected(recording, weights, hop, start => {
-      [skips_at, garbles_at, crashes_at, hangs_at].has(start)
-    })
+    expect without_reasons(found)
+      == model.expected(recording, weights, hop, start => moody_acts.has(start))
   })
 }
 
@@ -406,16 +405,8 @@ test "a skipped chunk shows that the filter works" with scenarios {
 }
 
 // Skips are left out, since one that no answer follows only shows as a timeout or an exit.
-table Act  | letter: Str | breaks_down: Bool {
-  answers  | "a"         | false
-  declines | "d"         | false
-  garbles  | "g"         | false
-  exits    | "x"         | true
-  hangs    | "h"         | true
-  runs_on  | "l"         | true
-}
-
-type Acts = List<Act> where it.size <= 8
+type PlainAct = Act where it is not :skips
+type Acts = List<PlainAct> where it.size <= 8
 type Patience = Int where 0 <= it <= 3
 type Short = Int where 0 <= it <= 14
 
@@ -430,8 +421,7 @@ test "a run gives up just when the workers break down on all of its first chunks
   recording = List.filled_by(sample_count, i => i * i - 20)
   with_tool(() => {
     options = "{triangle} --workers {workers} --queue {queue} --give-up {give_up}"
-    filter = "acts-{acts.map(act => "{act.letter}").join("")}"
-    found = run_command("{options} {filter}", lines_of(recording))
+    found = run_command("{options} {acting(acts, 1)}", lines_of(recording))
 
     is_broken = 0 < give_up <= acts.size and acts[..give_up].all(act => act.breaks_down)
     if is_broken and model.given_up(sample_count, 4, 2, give_up) is some(stopped) {
@@ -747,13 +737,6 @@ test "a signal gives every channel a last gap, wherever it comes among their chu
 }
 
 type Several = Int where 2 <= it <= 3
-
-// The acts are for the first chunks, in order of start and then channel.
-fn acting(acts: [Act], channel_count: Int) -> Text {
-  var letters: List<Text> = List.filled(channel_count, "")
-  for index, act in acts { letters[index % channel_count].add(act.letter) }
-  "acts-{letters.join("_")}"
-}
 
 fn interleaved(channels: [List<Int>]) -> List<Int> {
   List.filled_by(
