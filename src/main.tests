@@ -410,6 +410,27 @@ type Acts = List<PlainAct> where it.size <= 8
 type Patience = Int where 0 <= it <= 3
 type Short = Int where 0 <= it <= 14
 
+// Checks a run of `triangle` and `acting(acts, …)` against the model, whether or not it gives up.
+fn expect_acted_out(
+  found: CommandResult,
+  channels: [List<Int>],
+  acts: [Act],
+  give_up: Int,
+  queued: Int,
+) {
+  is_broken = 0 < give_up <= acts.size and acts[..give_up].all(act => act.breaks_down)
+  if is_broken
+      and model.given_up(channels.size, channels[0].size, 4, 2, give_up, queued) is some(expected) {
+    gaps = found.stderr.strip_suffix(never_worked(give_up)) else panic("it didn't give up")
+    expect without_reasons(CommandResult { ..found, stderr: gaps }) == expected
+  } else {
+    expect without_reasons(found)
+      == model.expected_channels(channels, [0, 1, 2, 1], 2, (start, channel) => {
+        acts.get(start / 2 * channels.size + channel) is some(act) and act is not :answers
+      })
+  }
+}
+
 test "a run gives up just when the workers break down on all of its first chunks" (
   acts: Acts,
   give_up: Patience,
@@ -422,25 +443,7 @@ test "a run gives up just when the workers break down on all of its first chunks
   with_tool(() => {
     options = "{triangle} --workers {workers} --queue {queue} --give-up {give_up}"
     found = run_command("{options} {acting(acts, 1)}", lines_of(recording))
-
-    is_broken = 0 < give_up <= acts.size and acts[..give_up].all(act => act.breaks_down)
-    if is_broken and model.given_up(sample_count, 4, 2, give_up) is some(stopped) {
-      var expected = stopped
-
-      // The last gap reaches the end of the queues, and of one more chunk that waits for room.
-      written = expected.stdout.count("\n")
-      last = min(2 * (give_up + workers * queue), sample_count) - 1
-      if written <= last {
-        expected.stderr += "overlap-add: gap in samples {written} to {last}\n"
-      }
-
-      gaps = found.stderr.strip_suffix(never_worked(give_up)) else panic("it didn't give up")
-      expect without_reasons(CommandResult { ..found, stderr: gaps }) == expected
-    } else {
-      expect without_reasons(found) == model.expected(recording, [0, 1, 2, 1], 2, start => {
-        acts.get(start / 2) is some(act) and act is not :answers
-      })
-    }
+    expect_acted_out(found, [recording], acts, give_up, workers * queue)
   })
 }
 
@@ -769,28 +772,7 @@ test "each channel is filtered by itself, and chunks count in order of start and
       wav(channel_count, 24, interleaved(channels)),
     )
 
-    is_broken = 0 < give_up <= acts.size and acts[..give_up].all(act => act.breaks_down)
-    if is_broken
-        and model.given_up_channels(channel_count, channels[0].size, 4, 2, give_up)
-          is some(stopped) {
-      var expected = stopped
-
-      // The last gaps reach the end of the chunk that waits for room in the queues.
-      written = expected.stdout.count("\n")
-      last = min(2 * ((give_up + workers * queue - 1) / channel_count + 1), channels[0].size) - 1
-      for channel in 1..=channel_count {
-        if written > last { break }
-        expected.stderr += "overlap-add: gap in channel {channel}, samples {written} to {last}\n"
-      }
-
-      gaps = found.stderr.strip_suffix(never_worked(give_up)) else panic("it didn't give up")
-      expect without_reasons(CommandResult { ..found, stderr: gaps }) == expected
-    } else {
-      expect without_reasons(found)
-        == model.expected_channels(channels, [0, 1, 2, 1], 2, (start, channel) => {
-          acts.get(start / 2 * channel_count + channel) is some(act) and act is not :answers
-        })
-    }
+    expect_acted_out(found, channels, acts, give_up, workers * queue)
   })
 }
 

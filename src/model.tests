@@ -55,31 +55,16 @@ pub fn expected(
   result
 }
 
-// What's printed on giving up after `count` chunks, and the gaps of those chunks. It's none if the
-// recording has fewer.
-pub fn given_up(sample_count: Int, length: Int, hop: Int, count: Int) -> CommandResult? {
-  all = starts(sample_count, length, hop)
-  if all.size < count { return none }
-
-  var result = CommandResult { exit_code: 2 }
-  for start in all[..count] {
-    first = start - (length - hop)
-    last = min(first + length, sample_count) - 1
-    result.stderr += "overlap-add: gap in samples {max(first, 0)} to {last}\n"
-  }
-
-  for sample in 0..sample_count {
-    if all[count..].all(start => sample < start - (length - hop)) { result.stdout += "nan\n" }
-  }
-
-  result
+// A gap in one of the channels, which count from 0 here. It's only named if there are several.
+fn gap(channel: Int, channel_count: Int, first: Int, last: Int) -> Text {
+  place = if channel_count > 1 { "channel {channel + 1}, " } else { "" }
+  "overlap-add: gap in {place}samples {first} to {last}\n"
 }
 
-// The gap of a chunk in one of several channels, which count from 0 here.
-fn gap_in_channel(channel: Int, start: Int, sample_count: Int, length: Int, hop: Int) -> Text {
+// The first and last samples that a chunk holds.
+fn held_by(start: Int, sample_count: Int, length: Int, hop: Int) -> (Int, Int) {
   first = start - (length - hop)
-  last = min(first + length, sample_count) - 1
-  "overlap-add: gap in channel {channel + 1}, samples {max(first, 0)} to {last}\n"
+  (max(first, 0), min(first + length, sample_count) - 1)
 }
 
 // Like `expected`, for several channels. Each is filtered as if it were the whole recording, and
@@ -104,20 +89,23 @@ pub fn expected_channels(
     for channel in 0..channels.size {
       if not is_lost(start, channel) { continue }
       result.exit_code = 1
-      result.stderr += gap_in_channel(channel, start, sample_count, weights.size, hop)
+      (first, last) = held_by(start, sample_count, weights.size, hop)
+      result.stderr += gap(channel, channels.size, first, last)
     }
   }
 
   result
 }
 
-// Like `given_up`, for several channels.
-pub fn given_up_channels(
+// What's printed on giving up after `count` chunks, with room for `queued` in the queues, and all
+// of the gaps. It's none if the recording has fewer chunks.
+pub fn given_up(
   channel_count: Int,
   sample_count: Int,
   length: Int,
   hop: Int,
   count: Int,
+  queued: Int,
 ) -> CommandResult? {
   all = starts(sample_count, length, hop)
     .flat_map(start => { List.filled_by(channel_count, channel => (start, channel)) })
@@ -125,12 +113,24 @@ pub fn given_up_channels(
   if all.size < count { return none }
   var result = CommandResult { exit_code: 2 }
   for (start, channel) in all[..count] {
-    result.stderr += gap_in_channel(channel, start, sample_count, length, hop)
+    (first, last) = held_by(start, sample_count, length, hop)
+    result.stderr += gap(channel, channel_count, first, last)
   }
 
+  var written = 0
   for frame in 0..sample_count {
     if all[count..].all(chunk => frame < chunk.0 - (length - hop)) {
       result.stdout += "nan{" nan".repeat(channel_count - 1)}\n"
+      written += 1
+    }
+  }
+
+  // The last gaps reach the end of the chunk that waits for room in the queues.
+  (waiting, _) = all[min(count + queued, all.size) - 1]
+  (_, last_sent) = held_by(waiting, sample_count, length, hop)
+  if written <= last_sent {
+    for channel in 0..channel_count {
+      result.stderr += gap(channel, channel_count, written, last_sent)
     }
   }
 
