@@ -146,7 +146,7 @@ test "a bad window is refused" with scenarios {
   })
 }
 
-test "so is a name that isn't one of the three" with scenarios {
+test "a window's name is refused unless it's one of the three" with scenarios {
   name = each("hanning", "Hann", "HAMMING", "han", "hann,", "x,1,2,1", "ханн")
   with_tool(() => {
     expect run_command("--length 4 --hop 2 --window {name} same", "1\n2\n")
@@ -154,7 +154,8 @@ test "so is a name that isn't one of the three" with scenarios {
   })
 }
 
-test "so is a name with too great a length, though weights have no such limit" with scenarios {
+test "a named window is refused at too great a length, though weights have no such limit"
+    with scenarios {
   length = each(1_048_577, 2_097_152, 1 << 31)
   with_tool(() => {
     expect run_command("--length {length} --hop 1048576 --window hann same", "1\n2\n")
@@ -164,7 +165,7 @@ test "so is a name with too great a length, though weights have no such limit" w
   })
 }
 
-test "so are a bad option, a missing file and a missing program" with scenarios {
+test "a bad option, a missing file and a missing program are each refused" with scenarios {
   with_tool(() => {
     for option in [
       "--hop 0", "--workers 0", "--queue 0", "--timeout 0s", "--give-up=-1", "--give-up 1.5",
@@ -185,7 +186,7 @@ test "a bad line ends the recording, and the lines before it are written" with s
   })
 }
 
-test "if they can't be, the line is still named, and the exit code is 3" with scenarios {
+test "a bad line is still named if the output fails, and the exit code is 3" with scenarios {
   with_tool(() => {
     write_file("in", "1\n2\nx\n")
     process = start_command("{triangle} --in in same")
@@ -218,7 +219,7 @@ test "samples that can't be written become a gap" with scenarios {
   })
 }
 
-test "so do the chunks that are on their way when a signal arrives" with scenarios {
+test "the chunks that are on their way when a signal arrives become a gap" with scenarios {
   waits_for_input = each(true, false)
   (signal, exit_code) = each((unix.SignalKind.term, 143), (:int, 130), (:hup, 129))
   with_tool(() => {
@@ -273,7 +274,7 @@ test "if some output has been written, the last gap begins just where it ends" w
 
 type Few = Int where 1 <= it <= 4
 type Shape = List<i8> where it.size <= 5
-type Drawn = List<i32> where it.size <= 40
+type Samples = List<i32> where it.size <= 40
 
 // Any shape has even overlaps once it's been spread over a hop.
 fn even_window(shape: [i8], hop: Int) -> List<Int> {
@@ -308,7 +309,7 @@ test "with any window, pool and failures, the result is the model's" (
   hop: Few,
   workers: Few,
   queue: Few,
-  drawn: Drawn,
+  drawn: Samples,
 ) with scenarios {
   set_time_limit(120s)
   recording = drawn.map(sample => Int(sample))
@@ -325,7 +326,7 @@ test "with any window, pool and failures, the result is the model's" (
 test "with any pool, workers that keep ending after they've answered cost nothing" (
   workers: Few,
   queue: Few,
-  drawn: Drawn,
+  drawn: Samples,
 ) with scenarios {
   set_time_limit(120s)
   recording = drawn.map(sample => Int(sample))
@@ -370,7 +371,7 @@ test "if the output can't be written on giving up, the last gap covers it" with 
   })
 }
 
-test "while it waits for a missing filter, a signal or a failed write ends a run as usual"
+test "a signal or a failed write ends a run as usual while it waits for a missing filter"
     with scenarios {
   stop = each(Stop.all)
   with_tool(() => {
@@ -406,9 +407,10 @@ test "a skipped chunk shows that the filter works" with scenarios {
 
 // Skips are left out, since one that no answer follows only shows as a timeout or an exit.
 type PlainAct = Act where it is not :skips
+
 type Acts = List<PlainAct> where it.size <= 8
-type Patience = Int where 0 <= it <= 3
-type Short = Int where 0 <= it <= 14
+type GiveUpCount = Int where 0 <= it <= 3
+type SampleCount = Int where 0 <= it <= 14
 
 // Checks a run of `triangle` and `acting(acts, …)` against the model, whether or not it gives up.
 fn expect_acted_out(
@@ -433,8 +435,8 @@ fn expect_acted_out(
 
 test "a run gives up just when the workers break down on all of its first chunks" (
   acts: Acts,
-  give_up: Patience,
-  sample_count: Short,
+  give_up: GiveUpCount,
+  sample_count: SampleCount,
   workers: Few,
   queue: Few,
 ) with scenarios {
@@ -466,7 +468,8 @@ test "a worker that doesn't read holds back the stream" with scenarios {
   })
 }
 
-test "so it does by default, once its queue has 32768 samples' worth" with scenarios {
+test "by default, a worker holds back the stream once its queue has 32768 samples' worth"
+    with scenarios {
   with_tool(() => {
     write_file("in", "1\n".repeat(40_000))
     process = start_command("{flat_window(1024, 1024)} --in in stuck")
@@ -758,8 +761,8 @@ fn unlike_channels(channel_count: Int, sample_count: Int) -> List<List<Int>> {
 test "each channel is filtered by itself, and chunks count in order of start and channel" (
   acts: Acts,
   channel_count: Several,
-  give_up: Patience,
-  sample_count: Short,
+  give_up: GiveUpCount,
+  sample_count: SampleCount,
   workers: Few,
   queue: Few,
 ) with scenarios {
@@ -841,7 +844,8 @@ test "a run that's interrupted before the recording's header says that it left -
   })
 }
 
-test "so does one that's interrupted while it starts its workers" with scenarios {
+test "a run that's interrupted while it starts its workers says that it left --out alone"
+    with scenarios {
   faults = "random_fault(step, 1), random_fault(step, 5), random_fault(step, 7), "
     + "order(3285973824), dice(553058)"
   with_tool(() => {
@@ -882,7 +886,8 @@ test "after a signal, --out is a WAV of the frames before the last gap" with sce
   })
 }
 
-test "so it is when the disk fills up, or else a message says that it isn't" with scenarios {
+test "on a full disk, --out is a WAV of the frames before the last gap, or a message says not"
+    with scenarios {
   set_time_limit(120s)
   room = each(0, 93, 94, 95, 72_093, 72_094, 100_001, 160_093)
   with_tool(() => {
@@ -926,29 +931,31 @@ test "whatever fails, the header of --out counts only frames that are in the fil
   })
 }
 
-table Name    | text: Str {
-  list        | "LIST"
-  edges       | " ~ ~"
-  sound       | "data"
-  nearly_riff | "RIFX"
-  riff        | "RIFF"
-  rf64        | "RF64"
-  too_low     | "abc\u{1f}"
-  too_high    | "\u{7f}abc"
-  not_ascii   | "aéb"
-  silence     | "\0\0\0\0"
+table SectionName | text: Str {
+  list            | "LIST"
+  edges           | " ~ ~"
+  sound           | "data"
+  nearly_riff     | "RIFX"
+  riff            | "RIFF"
+  rf64            | "RF64"
+  too_low         | "abc\u{1f}"
+  too_high        | "\u{7f}abc"
+  not_ascii       | "aéb"
+  silence         | "\0\0\0\0"
 }
 
-type Sections = List<(Name, Patience)> where it.size <= 3
+type SectionSize = Int where 0 <= it <= 3
+type Sections = List<(SectionName, SectionSize)> where it.size <= 3
+type CutBytes = Int where 0 <= it <= 14  // how many are missing from the end
 type RiffSize = before_sound | after_sound | whole | unknown
 
 test "however a WAV ends, its stated sound comes out as it would alone, and no more goes unnoticed" (
   sections: Sections,
   has_padding: Bool,
-  cut: Short,
+  cut: CutBytes,
   riff_size: RiffSize,
   channel_count: Few,
-  sample_count: Short,
+  sample_count: SampleCount,
   acts: Acts,
   writes_wav: Bool,
 ) with scenarios {
@@ -996,11 +1003,11 @@ fn Flaw.bytes(self) -> List<u8> {
 }
 
 test "wherever a bad line comes, the lines before it come out as they would alone" (
-  drawn: Drawn,
+  drawn: Samples,
   bad_line: Flaw,
   is_last: Bool,
   acts: Acts,
-  give_up: Patience,
+  give_up: GiveUpCount,
   workers: Few,
   queue: Few,
 ) with scenarios {
@@ -1025,8 +1032,10 @@ test "wherever a bad line comes, the lines before it come out as they would alon
   })
 }
 
-// Each has how long the filter is there, in seconds, and how long it's then missing.
-type Outages = List<(Patience, Outage)> where it.size <= 3
+type Seconds = Int where 0 <= it <= 3
+
+// Each has how long the filter is there, and how long it's then missing.
+type Outages = List<(Seconds, Outage)> where it.size <= 3
 
 table Outage | length: Duration {
   moment     | 1ms
@@ -1037,7 +1046,7 @@ table Outage | length: Duration {
 test "whenever the filter can't be started, for less than the timeout, the result is the same" (
   outages: Outages,
   acts: Acts,
-  sample_count: Short,
+  sample_count: SampleCount,
   workers: Few,
   queue: Few,
 ) with scenarios {
@@ -1065,8 +1074,11 @@ test "whenever the filter can't be started, for less than the timeout, the resul
   })
 }
 
-test "whenever it goes for good, the run writes the frames that it has finished, and stops early" (
-  rounds: Patience,
+// How many times the workers are all replaced before the filter goes.
+type RoundCount = Int where 0 <= it <= 3
+
+test "whenever the filter goes for good, the run writes the frames that it has finished, and stops" (
+  rounds: RoundCount,
   channel_count: Few,
   workers: Few,
   queue: Few,
@@ -1117,7 +1129,7 @@ test "a second run with the same files is refused, and the first one's result is
   })
 }
 
-test "wherever a second run cuts in, it's as if they took turns" with scenarios {
+test "wherever a second run cuts in, it's as if the two took turns" with scenarios {
   set_time_limit(120s)
   exists = each(true, false)
   files = each("--out a --gaps b", "--out b --gaps a", "--out a --gaps c", "--out c --gaps b")

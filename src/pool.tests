@@ -38,7 +38,7 @@ test "a worker that dies in the middle of its first answer loses that chunk, and
   expect Exec.stdin_of(1) == "@1 1 2\n"
 }
 
-test "one that dies in a later answer loses nothing, with a warning unless it exits with 0"
+test "a worker that dies in a later answer loses nothing, with a warning unless it exits with 0"
     with Log = FakeLog.new() {
   next_worker([:read_to_end, :stdout("@0 0 0\n@1 10 1")], code: 3)
   next_worker([:read_to_end, :stdout("@1 1 1\n")])
@@ -80,7 +80,7 @@ test "no chunk is lost because a worker can't be restarted for a while" {
   expect outcomes(1, 3) == [:lost(:exited(1)), :answered([1, 1]), :answered([2, 2])]
 }
 
-test "nor if a script goes missing just as its interpreter starts" {
+test "no chunk is lost if a script goes missing just as its interpreter starts" {
   (code, is_missing) = (each(0, 1, 2, 3, 126, 127), each(true, false))
   next_worker([:read_to_end, :stdout("@0 0 0\n")])
   next_worker([:sleep(1s)], code)
@@ -92,7 +92,7 @@ test "nor if a script goes missing just as its interpreter starts" {
     == [:answered([0, 0]), if is_spared { :answered([1, 1]) } else { :lost(:exited(code)) }]
 }
 
-test "but each chunk is only spared that way once, so none is sent again forever" {
+test "a missing script spares each chunk only once, so none is sent again forever" {
   for _ in 0..4 {
     next_worker([:sleep(1s)], code: 127)
     Exec.register_once("filter", Script { runnable: false })
@@ -110,7 +110,7 @@ test "a process that took long to start still gets the whole timeout, and little
   expect outcomes(1, 2) == [:answered([0, 0]), outcome]
 }
 
-test "however many workers need it, it's tried with pauses, and only for the timeout" {
+test "however many workers need a missing filter, it's tried with pauses, and only for the timeout" {
   sim.set_max_delay(0ms)  // Only the pauses count toward the timeout, and not the tries.
   worker_count = each(1, 20)
   for start in 0..worker_count { next_worker([:read_to_end, :stdout("@{start} 0 0\n")]) }
