@@ -1,4 +1,5 @@
-// These tests run the real main, and its workers, on a simulated machine.
+// Runs the real main, and its workers, on a simulated machine. The basic cases are here, and
+// command/ has a file for each other subject.
 import exec
 import tasks
 import unix
@@ -8,11 +9,14 @@ import server/scenarios {
 }
 import ./fake_filters { Act, acting, moody_acts, run_filter }
 import ./model
-import ./wav_files { FloatWav, le, plain_fields, read_floats, riff, section, wav }
+import ./wav_files { le, plain_fields, riff, section, wav }
+import ./command/helpers {
+  Acts, Few, GiveUpCount, SampleCount, Samples, Stop, flat_window, interleaved, is_warning,
+  lines_of, listing_gaps, long_recording, long_stereo, never_worked, out_file, refusal,
+  stereo_floats, triangle, unlike_channels, window_options, without_reasons,
+}
 
-const triangle = "--length 4 --hop 2 --window 0,1,2,1"
-
-fn with_tool(scene: fn()) {
+pub fn with_tool(scene: fn()) {
   scenarios.run(
     main,
     autostart: false,
@@ -20,10 +24,6 @@ fn with_tool(scene: fn()) {
     other_programs: run_filter,
     scene,
   )
-}
-
-fn refusal(message: Str) -> CommandResult {
-  CommandResult { exit_code: 2, stderr: "overlap-add: {message}\n" }
 }
 
 test "a filter that changes nothing gives the recording back" with scenarios {
@@ -71,97 +71,6 @@ test "--gaps lists this run's gaps, and never replaces the recording" with scena
     expect run_command("{triangle} --in in --gaps ./in same")
       == refusal("--gaps is one of the inputs")
     expect read_file("in") == "5\n-7\n9\n"
-  })
-}
-
-test "the window can come from a file" with scenarios {
-  with_tool(() => {
-    write_file("weights", "0, 1\r\n2 1\n")
-    options = "--length 4 --hop 2 --in in --window-file weights"
-    expect run_command("{options} smear") == CommandResult { stdout: "1\n29\n-19/2\n" }
-    expect run_command("{options} --gaps weights same") == refusal("--gaps is one of the inputs")
-    for wrong in ["{options} --window 0,1,2,1 same", "--length 4 --hop 2 same"] {
-      result = run_command(wrong)
-      expect result.exit_code == 2 and result.stderr.contains("either --window or --window-file")
-    }
-  })
-}
-
-test "the window can be named, but not in a file" with scenarios {
-  with_tool(() => {
-    expect run_command("--length 4 --hop 2 --window hann --in in smear")
-      == run_command("--length 4 --hop 2 --window 0,500000,1000000,500000 --in in smear")
-    expect run_command("--help").stdout.contains("hann, hamming, blackman")
-
-    write_file("weights", "hann\n")
-    expect run_command("--length 4 --hop 2 --window-file weights same", "1\n2\n")
-      == refusal("weight 1 isn't a 32-bit integer")
-  })
-}
-
-test "a named window gives the recording back, though its nearest weights are uneven"
-    with scenarios {
-  window =
-    each("hann --length 15 --hop 5", "hamming --length 9 --hop 3", "blackman --length 64 --hop 8")
-  recording = [5, -7, 2147483647, -2147483648, 0]
-  with_tool(() => {
-    input = each(lines_of(recording).into_bytes(), wav(1, 32, recording))
-    expect run_command("--window {window} --workers 2 same", input)
-      == CommandResult { stdout: lines_of(recording) }
-  })
-}
-
-test "at a hop that doesn't have to work, a name acts as its weights do" with scenarios {
-  (options, name, weights, exit_code) = each(
-    ("--length 4 --hop 2", "blackman", "0,340000,1000000,340000", 2),
-    ("--length 4 --hop 3", "hann", "0,500000,1000000,500000", 2),
-    ("--length 2 --hop 2", "hamming", "80000,1000000", 2),
-    ("--length 2 --hop 3", "hann", "0,1000000", 2),
-    ("--length 1 --hop 1", "hann", "0", 2),
-    ("--length 1 --hop 1", "hamming", "80000", 0),
-    ("--length 2 --hop 1", "blackman", "0,1000000", 0),
-    ("--length 5 --hop 2", "hann", "0,345492,904508,904508,345492", 0),
-  )
-
-  with_tool(() => {
-    found = run_command("{options} --window {name} --in in smear")
-    expect found.exit_code == exit_code
-    expect found == run_command("{options} --window {weights} --in in smear")
-  })
-}
-
-test "a bad window is refused" with scenarios {
-  with_tool(() => {
-    expect run_command("--length 4 --hop 2 --window 1,2,3,1 same") == refusal(
-      "at this hop the windows don't add up to a constant: they make 4 at offset 0, and 3 at offset 1"
-    )
-    expect run_command("--length 2 --hop 3 --window 1,1 same")
-      == refusal("--hop is above --length, so some samples would be in no chunk")
-    expect run_command("--length 2 --hop 1 --window 1,-1 same")
-      == refusal("the windows add up to 0, which can't be divided by")
-    expect run_command("--length 3 --hop 1 --window 1,1 same")
-      == refusal("--length is 3, but the window has 2 weights")
-    expect run_command("--length 2 --hop 1 --window 1,0.5 same")
-      == refusal("weight 2 isn't a 32-bit integer")
-  })
-}
-
-test "a window's name is refused unless it's one of the three" with scenarios {
-  name = each("hanning", "Hann", "HAMMING", "han", "hann,", "x,1,2,1", "ханн")
-  with_tool(() => {
-    expect run_command("--length 4 --hop 2 --window {name} same", "1\n2\n")
-      == refusal("--window has to be hann, hamming, blackman or a list of weights")
-  })
-}
-
-test "a named window is refused at too great a length, though weights have no such limit"
-    with scenarios {
-  length = each(1_048_577, 2_097_152, 1 << 31)
-  with_tool(() => {
-    expect run_command("--length {length} --hop 1048576 --window hann same", "1\n2\n")
-      == refusal("--length can't be above 1048576 for a named window")
-    expect run_command("--length {length} --hop 1 --window 1 same")
-      == refusal("--length is {length}, but the window has 1 weight")
   })
 }
 
@@ -235,13 +144,6 @@ test "the chunks that are on their way when a signal arrives become a gap" with 
   })
 }
 
-// Its output is too long to be held back, so some of it is written before the recording ends.
-fn long_recording() -> List<Int> { List.filled_by(8000, i => 1_000_000_000 + i) }
-
-fn flat_window(length: Int, hop: Int) -> Text { window_options(List.filled(length, 1), hop) }
-
-type Stop = signal | closed_output
-
 test "if some output has been written, the last gap begins just where it ends" with scenarios {
   stop = each(Stop.all)
   recording = long_recording()
@@ -272,9 +174,7 @@ test "if some output has been written, the last gap begins just where it ends" w
   })
 }
 
-type Few = Int where 1 <= it <= 4
 type Shape = List<i8> where it.size <= 5
-type Samples = List<i32> where it.size <= 40
 
 // Any shape has even overlaps once it's been spread over a hop.
 fn even_window(shape: [i8], hop: Int) -> List<Int> {
@@ -285,23 +185,6 @@ fn even_window(shape: [i8], hop: Int) -> List<Int> {
   }
 
   weights
-}
-
-fn window_options(weights: [Int], hop: Int) -> Text {
-  "--length {weights.size} --hop {hop} --window={weights.map(weight => "{weight}").join(",")}"
-}
-
-fn lines_of(recording: [Int]) -> Text { recording.map(sample => "{sample}\n").join("") }
-
-fn is_warning(line: Str) -> Bool {
-  line.ends_with(", but no chunk was lost") or line.ends_with(", so its chunks are sent again")
-}
-
-// A gap's reason depends on timing: a skip may only show when the worker times out or exits. So
-// does what a worker owed when it died. The pool's own tests cover the reasons and the warnings.
-fn without_reasons(result: CommandResult) -> CommandResult {
-  gaps = result.stderr.lines().filter(line => not is_warning(line))
-  CommandResult { ..result, stderr: gaps.map(line => "{line.cut_last(':').0}\n").join("") }
 }
 
 test "with any window, pool and failures, the result is the model's" (
@@ -337,10 +220,6 @@ test "with any pool, workers that keep ending after they've answered cost nothin
     expect without_reasons(run_command("{options} frail", lines_of(recording)))
       == model.expected(recording, [0, 1, 2, 1], 2, _ => false)
   })
-}
-
-fn never_worked(give_up: Int) -> Text {
-  "overlap-add: the filter never worked, so the run stopped (--give-up {give_up})\n"
 }
 
 test "a run gives up on a filter that never works, and the rest is one last gap" with scenarios {
@@ -404,13 +283,6 @@ test "a skipped chunk shows that the filter works" with scenarios {
       == model.expected(List.filled(10, 0), [0, 1, 2, 1], 2, start => start is 0 | 4 | 6)
   })
 }
-
-// Skips are left out, since one that no answer follows only shows as a timeout or an exit.
-type PlainAct = Act where it is not :skips
-
-type Acts = List<PlainAct> where it.size <= 8
-type GiveUpCount = Int where 0 <= it <= 3
-type SampleCount = Int where 0 <= it <= 14
 
 // Checks a run of `triangle` and `acting(acts, …)` against the model, whether or not it gives up.
 fn expect_acted_out(
@@ -570,8 +442,6 @@ test "whatever fails, each sample is right or in a reported gap" with scenarios 
     }
   })
 }
-
-const listing_gaps = "--length 1 --hop 1 --window 1 --queue 2 --gaps gaps.csv moody"
 
 // The list that --gaps should hold, which has the gaps that were reported on standard error.
 fn list_of_gaps(stderr: Str) -> Text {
@@ -744,20 +614,6 @@ test "a signal gives every channel a last gap, wherever it comes among their chu
 
 type Several = Int where 2 <= it <= 3
 
-fn interleaved(channels: [List<Int>]) -> List<Int> {
-  List.filled_by(
-    channels[0].size * channels.size,
-    i => channels[i % channels.size][i / channels.size],
-  )
-}
-
-fn unlike_channels(channel_count: Int, sample_count: Int) -> List<List<Int>> {
-  List.filled_by(
-    channel_count,
-    channel => List.filled_by(sample_count, i => i * i - 20 + 1000 * channel),
-  )
-}
-
 test "each channel is filtered by itself, and chunks count in order of start and channel" (
   acts: Acts,
   channel_count: Several,
@@ -777,13 +633,6 @@ test "each channel is filtered by itself, and chunks count in order of start and
 
     expect_acted_out(found, channels, acts, give_up, workers * queue)
   })
-}
-
-// The file `out`, with its samples at the scale of a 16-bit recording.
-fn out_file() -> FloatWav? { read_floats(try read_file_bytes("out"), 32768.0) }
-
-fn stereo_floats(take samples: List<Text>) -> FloatWav {
-  FloatWav { channels: 2, rate: 48000, bits: 32, samples }
 }
 
 test "--out replaces its file with a WAV, in place of standard output" with scenarios {
@@ -868,9 +717,6 @@ fn expect_cut_short(recording: [Int], stderr: Str) {
     })
   }
 }
-
-// It's too long to be held back, so some of it is stored before it ends.
-fn long_stereo() -> List<Int> { List.filled_by(40_000, i => i - 20_000) }
 
 test "after a signal, --out is a WAV of the frames before the last gap" with scenarios {
   set_time_limit(120s)
