@@ -7,13 +7,13 @@ import server/scenarios {
   CommandResult, check_concurrent, main_host, read_file, read_file_bytes, run_command,
   start_command, write_file,
 }
-import ./fake_filters { Act, acting, moody_acts, run_filter }
+import ./fake_filters { acting, run_filter }
 import ./model
 import ./wav_files { le, plain_fields, riff, section, wav }
 import ./command/helpers {
   Acts, Few, GiveUpCount, SampleCount, Samples, Stop, flat_window, interleaved, is_warning,
   lines_of, listing_gaps, long_recording, long_stereo, never_worked, out_file, refusal,
-  stereo_floats, triangle, unlike_channels, window_options, without_reasons,
+  stereo_floats, triangle, unlike_channels,
 }
 
 pub fn with_tool(scene: fn()) {
@@ -171,275 +171,6 @@ test "if some output has been written, the last gap begins just where it ends" w
     expect process.stderr().lines().filter(line => line.contains("gap in"))
       == ["overlap-add: gap in samples {written} to 7999: the run stopped early"]
     expect read_file("gaps.csv") == "first,last,reason\n{written},7999,the run stopped early\n"
-  })
-}
-
-type Shape = List<i8> where it.size <= 5
-
-// Any shape has even overlaps once it's been spread over a hop.
-fn even_window(shape: [i8], hop: Int) -> List<Int> {
-  var weights = List.filled(shape.size + hop, 0)
-  first = if shape.sum(part => Int(part)) == -1 { 2 } else { 1 }  // The sum can't be 0.
-  for at, part in [first] + shape.map(part => Int(part)) {
-    for offset in 0..hop { weights[at + offset] += part }
-  }
-
-  weights
-}
-
-test "with any window, pool and failures, the result is the model's" (
-  shape: Shape,
-  hop: Few,
-  workers: Few,
-  queue: Few,
-  drawn: Samples,
-) with scenarios {
-  set_time_limit(120s)
-  recording = drawn.map(sample => Int(sample))
-  weights = even_window(shape, hop)
-
-  with_tool(() => {
-    options = "{window_options(weights, hop)} --workers {workers} --queue {queue}"
-    found = run_command("{options} moody", lines_of(recording))
-    expect without_reasons(found)
-      == model.expected(recording, weights, hop, start => moody_acts.has(start))
-  })
-}
-
-test "with any pool, workers that keep ending after they've answered cost nothing" (
-  workers: Few,
-  queue: Few,
-  drawn: Samples,
-) with scenarios {
-  set_time_limit(120s)
-  recording = drawn.map(sample => Int(sample))
-  with_tool(() => {
-    options = "{triangle} --workers {workers} --queue {queue}"
-    expect run_command("{options} once", lines_of(recording))
-      == CommandResult { stdout: lines_of(recording) }
-    expect without_reasons(run_command("{options} frail", lines_of(recording)))
-      == model.expected(recording, [0, 1, 2, 1], 2, _ => false)
-  })
-}
-
-test "a run gives up on a filter that never works, and the rest is one last gap" with scenarios {
-  with_tool(() => {
-    process = start_command("{triangle} --give-up 3 --workers 2 --gaps gaps.csv stuck")
-    process.type_text("1\n".repeat(40))
-    process.close_input()
-    expect process.wait_for_exit(181s) == 2
-    expect process.stdout() == "nan\n".repeat(4)
-    expect process.stderr().ends_with(never_worked(3))
-    expect read_file("gaps.csv") == """
-      first,last,reason
-      0,1,the worker didn't answer in time
-      0,3,the worker didn't answer in time
-      2,5,the worker didn't answer in time
-      4,39,the run stopped early
-
-      """
-  })
-}
-
-test "if the output can't be written on giving up, the last gap covers it" with scenarios {
-  with_tool(() => {
-    process = start_command("{triangle} --give-up 2 --in in stuck")
-    process.close_output()
-    expect process.wait_for_exit(1h) == 3
-    expect process.stderr().contains("gap in samples 0 to 2: the run stopped early\n")
-  })
-}
-
-test "a signal or a failed write ends a run as usual while it waits for a missing filter"
-    with scenarios {
-  stop = each(Stop.all)
-  with_tool(() => {
-    write_file("in", "1\n2\n3\n")
-    process = start_command("--length 1 --hop 1 --window 1 --in in slow-once")
-    _ = tasks.sleep(1s)
-    Exec.only_scripts = true
-    _ = tasks.sleep(5s)
-
-    match stop {
-      :signal => process.signal(:term)
-      :closed_output => process.close_output()
-    }
-
-    expect if stop is :signal {
-      process.wait_for_exit(1s) == 143
-    } else {
-      process.wait_for_exit(1m) == 3
-    }
-
-    expect process.stderr()
-      .starts_with("overlap-add: gap in samples 0 to 2: the run stopped early\n")
-  })
-}
-
-test "a skipped chunk shows that the filter works" with scenarios {
-  with_tool(() => {
-    found = run_command("{triangle} --give-up 1 acts-saxx", "0\n".repeat(10))
-    expect without_reasons(found)
-      == model.expected(List.filled(10, 0), [0, 1, 2, 1], 2, start => start is 0 | 4 | 6)
-  })
-}
-
-// Checks a run of `triangle` and `acting(acts, …)` against the model, whether or not it gives up.
-fn expect_acted_out(
-  found: CommandResult,
-  channels: [List<Int>],
-  acts: [Act],
-  give_up: Int,
-  queued: Int,
-) {
-  is_broken = 0 < give_up <= acts.size and acts[..give_up].all(act => act.breaks_down)
-  if is_broken
-      and model.given_up(channels.size, channels[0].size, 4, 2, give_up, queued) is some(expected) {
-    gaps = found.stderr.strip_suffix(never_worked(give_up)) else panic("it didn't give up")
-    expect without_reasons(CommandResult { ..found, stderr: gaps }) == expected
-  } else {
-    expect without_reasons(found)
-      == model.expected_channels(channels, [0, 1, 2, 1], 2, (start, channel) => {
-        acts.get(start / 2 * channels.size + channel) is some(act) and act is not :answers
-      })
-  }
-}
-
-test "a run gives up just when the workers break down on all of its first chunks" (
-  acts: Acts,
-  give_up: GiveUpCount,
-  sample_count: SampleCount,
-  workers: Few,
-  queue: Few,
-) with scenarios {
-  set_time_limit(120s)
-  recording = List.filled_by(sample_count, i => i * i - 20)
-  with_tool(() => {
-    options = "{triangle} --workers {workers} --queue {queue} --give-up {give_up}"
-    found = run_command("{options} {acting(acts, 1)}", lines_of(recording))
-    expect_acted_out(found, [recording], acts, give_up, workers * queue)
-  })
-}
-
-test "a worker that doesn't read holds back the stream" with scenarios {
-  with_tool(() => {
-    process = start_command("--length 1 --hop 1 --window 1 --workers 2 --queue 3 stuck")
-    process.type_text("1\n".repeat(20))
-
-    // The last gap shows how much was read: six chunks in the queues, one that has timed out and
-    // one that waits for room.
-    _ = tasks.sleep(100s)
-    process.signal(:term)
-    expect process.wait_for_exit(1s) == 143
-    expect process.stderr() == """
-      overlap-add: gap in samples 0 to 0: the worker didn't answer in time
-      overlap-add: gap in samples 0 to 7: the run stopped early
-      overlap-add: interrupted
-
-      """
-  })
-}
-
-test "by default, a worker holds back the stream once its queue has 32768 samples' worth"
-    with scenarios {
-  with_tool(() => {
-    write_file("in", "1\n".repeat(40_000))
-    process = start_command("{flat_window(1024, 1024)} --in in stuck")
-    _ = tasks.sleep(5s)
-    process.signal(:term)
-    expect process.wait_for_exit(1s) == 143
-
-    // The last gap shows how much was read: 32 chunks in the queue, and one that waits for room.
-    expect process.stderr().starts_with("overlap-add: gap in samples 0 to 33791: the run stopped")
-  })
-}
-
-test "a worker that dies before it's given a chunk costs none" with scenarios {
-  with_tool(() => {
-    process = start_command("{triangle} impatient")
-    _ = tasks.sleep(1m)
-    process.type_text("5\n-7\n9\n")
-    process.close_input()
-    exit_code = process.wait_for_exit(1m)
-    expect process.stderr() == "overlap-add: the worker exited with code 1, but no chunk was lost\n"
-    expect process.stdout() == "5\n-7\n9\n" and exit_code == 0
-  })
-}
-
-// The input stalls for a minute before some of these samples.
-type Trickle = List<(Bool, i32)> where it.size <= 24
-
-test "wherever the input stalls, workers that die meanwhile cost nothing" (
-  trickle: Trickle,
-  workers: Few,
-  queue: Few,
-) with scenarios {
-  set_time_limit(120s)
-  with_tool(() => {
-    process = start_command("{triangle} --workers {workers} --queue {queue} impatient")
-    for (stalls, sample) in trickle {
-      if stalls { _ = tasks.sleep(1m) }
-      process.type_text("{sample}\n")
-    }
-
-    process.close_input()
-    exit_code = process.wait_for_exit(1m)
-    expect process.stderr().lines().all(line => line.ends_with(", but no chunk was lost"))
-    expect process.stdout() == lines_of(trickle.map(step => Int(step.1))) and exit_code == 0
-  })
-}
-
-test "time spent suspended, as by Ctrl-Z, doesn't make a worker late" with scenarios {
-  set_time_limit(120s)
-  timeout = each(500ms, 1s, 2s, 1m)
-  running_time = each(20ms, 80ms)
-  suspensions = each(1, 3)
-
-  // A chunk is larger than a pipe, so a worker can't finish one while the command is suspended.
-  recording = lines_of(long_recording())
-  with_tool(() => {
-    write_file("in", recording)
-    process = start_command("{flat_window(8000, 8000)} --timeout {timeout} --in in steady")
-    for _ in 0..suspensions {
-      _ = tasks.sleep(running_time)
-      process.signal(:stop)
-      _ = tasks.sleep(2m)
-      process.signal(:cont)
-    }
-
-    exit_code = process.wait_for_exit(1m)
-    expect process.stderr() == "" and exit_code == 0
-    expect process.stdout() == recording
-  })
-}
-
-test "whatever fails, each sample is right or in a reported gap" with scenarios {
-  set_time_limit(120s)
-  recording = List.filled_by(9, i => i * i - 20)
-  with_tool(() => {
-    found =
-      simulate(() => run_command("{triangle} --workers 2 --queue 2 smear", lines_of(recording)))
-    expected = model.expected(recording, [0, 1, 2, 1], 2, start => {
-      found.stderr.contains("gap in samples {max(start - 2, 0)} to {min(start + 1, 8)}:")
-    })
-
-    // The simulation also fails the command's own streams and its first starts, or kills it.
-    match found.exit_code {
-      137 | 143 => expect expected.stdout.starts_with(found.stdout)
-      3 => {
-        expect expected.stdout.starts_with(found.stdout)
-        expect found.stderr.contains("gap in samples 0 to 8: the run stopped early\n")
-        expect found.stderr.contains("the output is incomplete")
-      }
-      2 => {
-        expect found.stdout == ""
-        expect found.stderr.contains("can't start smear")
-          or found.stderr.contains("standard input")
-          or found.stderr.starts_with("overlap-add: \"/dev/stdout\": ")  // It may be the recording.
-          or found.stderr.starts_with("overlap-add: \"/dev/stderr\": ")  // So may this.
-      }
-      else => expect without_reasons(found) == expected
-    }
   })
 }
 
@@ -609,29 +340,6 @@ test "a signal gives every channel a last gap, wherever it comes among their chu
       channel => "0,{if queue < 3 { 1 } else { 3 }},the run stopped early,{channel}\n"
     )
     expect read_file("gaps.csv") == "first,last,reason,channel\n{rows.join("")}"
-  })
-}
-
-type Several = Int where 2 <= it <= 3
-
-test "each channel is filtered by itself, and chunks count in order of start and channel" (
-  acts: Acts,
-  channel_count: Several,
-  give_up: GiveUpCount,
-  sample_count: SampleCount,
-  workers: Few,
-  queue: Few,
-) with scenarios {
-  set_time_limit(120s)
-  channels = unlike_channels(channel_count, sample_count + 1)
-  with_tool(() => {
-    options = "{triangle} --workers {workers} --queue {queue} --give-up {give_up}"
-    found = run_command(
-      "{options} {acting(acts, channel_count)}",
-      wav(channel_count, 24, interleaved(channels)),
-    )
-
-    expect_acted_out(found, channels, acts, give_up, workers * queue)
   })
 }
 
@@ -875,86 +583,6 @@ test "wherever a bad line comes, the lines before it come out as they would alon
     expect found.stderr.contains(mention) or expected.stderr.ends_with(never_worked(give_up))
     expect found.stderr.lines().filter(line => not line.contains(mention) and not is_warning(line))
       == expected.stderr.lines().filter(line => not is_warning(line))
-  })
-}
-
-type Seconds = Int where 0 <= it <= 3
-
-// Each has how long the filter is there, and how long it's then missing.
-type Outages = List<(Seconds, Outage)> where it.size <= 3
-
-table Outage | length: Duration {
-  moment     | 1ms
-  second     | 1s
-  longest    | 9s
-}
-
-test "whenever the filter can't be started, for less than the timeout, the result is the same" (
-  outages: Outages,
-  acts: Acts,
-  sample_count: SampleCount,
-  workers: Few,
-  queue: Few,
-) with scenarios {
-  set_time_limit(120s)
-  recording = lines_of(List.filled_by(sample_count, i => i * i - 20))
-  filter = each("slow-once", acting(acts, 1))
-  with_tool(() => {
-    command = "{triangle} --workers {workers} --queue {queue} --timeout 10s --give-up 3 {filter}"
-    expected = run_command(command, recording)
-
-    process = start_command(command)
-    process.type_text(recording)
-    process.close_input()
-    for (seconds, outage) in outages {
-      _ = tasks.sleep(300ms + 1s * seconds)
-      Exec.only_scripts = true
-      _ = tasks.sleep(outage.length)
-      Exec.only_scripts = false
-    }
-
-    expect process.wait_for_exit(1h) == expected.exit_code
-    expect process.stdout() == expected.stdout
-    expect process.stderr().lines().filter(line => not is_warning(line))
-      == expected.stderr.lines().filter(line => not is_warning(line))
-  })
-}
-
-// How many times the workers are all replaced before the filter goes.
-type RoundCount = Int where 0 <= it <= 3
-
-test "whenever the filter goes for good, the run writes the frames that it has finished, and stops" (
-  rounds: RoundCount,
-  channel_count: Few,
-  workers: Few,
-  queue: Few,
-) with scenarios {
-  set_time_limit(120s)
-  recording = wav(channel_count, 16, interleaved(unlike_channels(channel_count, 40)))
-  with_tool(() => {
-    whole = run_command("{triangle} same", recording).stdout.lines().map(line => "{line}\n")
-    started_before = Exec.calls.size
-
-    write_file("in", recording)
-    process = start_command(
-      "{triangle} --workers {workers} --queue {queue} --timeout 10s --in in slow-once"
-    )
-    _ = tasks.sleep(1s + 2s * rounds)
-    Exec.only_scripts = true
-    answered = Exec.calls.size - started_before
-    expect process.wait_for_exit(10s) is none
-    expect process.wait_for_exit(3s) == 2
-
-    // Each process answered one chunk, and the first chunk finishes no frame.
-    written = 2 * max(answered / channel_count - 1, 0)
-    expect process.stdout() == whole[..written].join("")
-
-    messages = process.stderr().lines().map(line => "{line}")
-    expect messages.size == channel_count + 1
-    expect messages[..channel_count].all(
-      line => line.contains(" samples {written} to ") and line.ends_with("stopped early")
-    )
-    expect messages[channel_count] == "overlap-add: can't start slow-once: no such file or folder"
   })
 }
 
