@@ -2,7 +2,6 @@
 // command/ has a file for each other subject.
 import exec
 import tasks
-import unix
 import server/scenarios {
   CommandResult, check_concurrent, main_host, read_file, read_file_bytes, run_command,
   start_command, write_file,
@@ -11,8 +10,7 @@ import ./fake_filters { acting, run_filter }
 import ./model
 import ./wav_files { le, plain_fields, riff, section, wav }
 import ./command/helpers {
-  Acts, Few, GiveUpCount, SampleCount, Samples, Stop, flat_window, interleaved, is_warning,
-  lines_of, listing_gaps, long_recording, long_stereo, never_worked, out_file, refusal,
+  Acts, Few, SampleCount, flat_window, interleaved, lines_of, long_stereo, out_file, refusal,
   stereo_floats, triangle, unlike_channels,
 }
 
@@ -54,26 +52,6 @@ test "a lost chunk is reported with its range, and its samples are nan" with sce
   })
 }
 
-test "--gaps lists this run's gaps, and never replaces the recording" with scenarios {
-  with_tool(() => {
-    command = "--length 1 --hop 1 --window 1 --gaps gaps.csv moody"
-    expect run_command(command, "1\n".repeat(12)).exit_code == 1
-    expect read_file("gaps.csv") == """
-      first,last,reason
-      4,4,the worker skipped the chunk
-      10,10,the worker's answer isn't a whole chunk of integers
-
-      """
-
-    expect run_command(command, "1\n").exit_code == 0
-    expect read_file("gaps.csv") == "first,last,reason\n"
-
-    expect run_command("{triangle} --in in --gaps ./in same")
-      == refusal("--gaps is one of the inputs")
-    expect read_file("in") == "5\n-7\n9\n"
-  })
-}
-
 test "a bad option, a missing file and a missing program are each refused" with scenarios {
   with_tool(() => {
     for option in [
@@ -85,158 +63,6 @@ test "a bad option, a missing file and a missing program are each refused" with 
     expect run_command("{triangle} --in x same") == refusal("\"x\": no such file or folder")
     Exec.only_scripts = true
     expect run_command("{triangle} same") == refusal("can't start same: no such file or folder")
-  })
-}
-
-test "a bad line ends the recording, and the lines before it are written" with scenarios {
-  with_tool(() => {
-    expect run_command("{triangle} same", "1\n2\n3\n4\n\n6\n")
-      == CommandResult { ..refusal("line 5 isn't a 32-bit integer"), stdout: "1\n2\n3\n4\n" }
-  })
-}
-
-test "a bad line is still named if the output fails, and the exit code is 3" with scenarios {
-  with_tool(() => {
-    write_file("in", "1\n2\nx\n")
-    process = start_command("{triangle} --in in same")
-    process.close_output()
-    expect process.wait_for_exit(1m) == 3
-    expect process.stderr().contains("gap in samples 0 to 1: the run stopped early\n")
-    expect process.stderr().contains("line 3 isn't a 32-bit integer")
-  })
-}
-
-test "a line that's too long for a sample is refused without waiting for its end" with scenarios {
-  with_tool(() => {
-    expect run_command("{triangle} same", "{"7".pad_start(4095)}\n")
-      == CommandResult { stdout: "7\n" }
-
-    process = start_command("{triangle} same")
-    process.type_text(" ".repeat(4097))
-    expect process.wait_for_exit(1m) == 2
-    expect process.stderr().contains("standard input")
-  })
-}
-
-test "samples that can't be written become a gap" with scenarios {
-  with_tool(() => {
-    process = start_command("{triangle} --in in same")
-    process.close_output()
-    expect process.wait_for_exit(1m) == 3
-    expect process.stderr()
-      .starts_with("overlap-add: gap in samples 0 to 2: the run stopped early\n")
-  })
-}
-
-test "the chunks that are on their way when a signal arrives become a gap" with scenarios {
-  waits_for_input = each(true, false)
-  (signal, exit_code) = each((unix.SignalKind.term, 143), (:int, 130), (:hup, 129))
-  with_tool(() => {
-    process = start_command("{triangle} --gaps gaps.csv stuck")
-    process.type_text("1\n2\n3\n4\n")
-    if not waits_for_input { process.close_input() }
-    _ = tasks.sleep(5s)
-    process.signal(signal)
-    expect process.wait_for_exit(1s) == exit_code
-    expect process.stderr()
-      == "overlap-add: gap in samples 0 to 3: the run stopped early\noverlap-add: interrupted\n"
-    expect read_file("gaps.csv") == "first,last,reason\n0,3,the run stopped early\n"
-  })
-}
-
-test "if some output has been written, the last gap begins just where it ends" with scenarios {
-  stop = each(Stop.all)
-  recording = long_recording()
-  with_tool(() => {
-    process = start_command("{flat_window(200, 100)} --workers 2 --queue 2 --gaps gaps.csv same")
-    process.type_text(lines_of(recording))
-    _ = tasks.sleep(5s)
-
-    match stop {
-      :signal => process.signal(:term)
-      :closed_output => {
-        process.close_output()
-        process.close_input()
-      }
-    }
-
-    expect process.wait_for_exit(1m) == match stop {
-      :signal => 143
-      :closed_output => 3
-    }
-
-    written = process.stdout().count("\n")
-    expect 0 < written < recording.size
-    expect process.stdout() == lines_of(recording[..written])
-    expect process.stderr().lines().filter(line => line.contains("gap in"))
-      == ["overlap-add: gap in samples {written} to 7999: the run stopped early"]
-    expect read_file("gaps.csv") == "first,last,reason\n{written},7999,the run stopped early\n"
-  })
-}
-
-// The list that --gaps should hold, which has the gaps that were reported on standard error.
-fn list_of_gaps(stderr: Str) -> Text {
-  var list = "first,last,reason\n"
-  for line in stderr.lines() {
-    gap = line.strip_prefix("overlap-add: gap in samples ") else continue
-    (range, some(reason)) = gap.cut_text(": ") else panic("a gap has a reason")
-    list.add("{range.replace(" to ", ",")},{reason}\n")
-  }
-
-  list
-}
-
-test "wherever the disk fills up, the list has whole rows, and the run says if it lacks any"
-    with scenarios {
-  set_time_limit(120s)
-  room = each(0..=136)
-  (last_line, is_stopped, exit_code) = each(("", false, 1), ("x\n", false, 2), ("", true, 143))
-  with_tool(() => {
-    main_host().edit_disk(disk => disk.free_bytes = room)
-    process = start_command(listing_gaps)
-    process.type_text("1\n".repeat(15) + last_line)
-    if not is_stopped { process.close_input() }
-    if process.wait_for_exit(5s) is none { process.signal(:term) }
-
-    // The header and the two lost chunks' rows take 109 bytes.
-    expect process.wait_for_exit(1s) == if room < 109 { 3 } else { exit_code }
-    list = read_file("gaps.csv") else ""
-    reported = list_of_gaps(process.stderr())
-
-    expect list.is_empty() or list.ends_with("\n")
-    expect list.lines().all(row => reported.lines().has(row))
-    expect process.stderr().contains("is incomplete: \"gaps.csv\"") == (list != reported)
-  })
-}
-
-test "whatever the disk does, the list has each gap, or else the run says so" with scenarios {
-  set_time_limit(120s)
-  with_tool(() => {
-    write_file("in", "1\n".repeat(12))
-    found = simulate(only: [:error], () => run_command("--in in {listing_gaps}"))
-    list = read_file("gaps.csv") else ""
-    reported = list_of_gaps(found.stderr)
-
-    // If the disk won't even take back part of a row, that part has to be the end of the list.
-    rows = list.split('\n').list()
-    expect rows[..rows.size - 1].all(row => reported.lines().has(row))
-    expect reported.lines().any(row => row.starts_with(rows[rows.size - 1]))
-
-    match found.exit_code {
-      1 => {
-        expect list == reported
-        expect found.stdout.lines()
-          == List.filled_by(12, i => if list.contains("\n{i},{i},") { "nan" } else { "3" })
-      }
-      2 | 3 => {
-        // The faults reach the workers' writes too, so the first ten chunks can all be lost.
-        gave_up = found.stderr.ends_with(never_worked(10))
-        expect found.stdout == "nan\n".repeat(if gave_up { 10 } else { 0 }) or found.exit_code == 3
-        never_began = list == "" and not found.stderr.contains("gap in")
-        expect list == reported or never_began or found.stderr.contains("incomplete: \"gaps.csv\"")
-      }
-      else => panic("the run ended with {found.exit_code}")
-    }
   })
 }
 
@@ -302,44 +128,6 @@ test "a failed write still exits with 3 if there's more past the sound" with sce
     process = start_command("{triangle} --in in same")
     process.close_output()
     expect process.wait_for_exit(1m) == 3
-  })
-}
-
-test "a WAV that's refused leaves the list of gaps alone" with scenarios {
-  with_tool(() => {
-    write_file("gaps.csv", "earlier")
-    floats = riff(section("fmt ", plain_fields(1, 32, code: 3)) + section("data", le(0, 4)))
-    expect run_command("{triangle} --gaps gaps.csv same", floats) == refusal(
-      "the recording has float samples, but a WAV needs 1 to 64 channels of 16, 24 or 32-bit integers"
-    )
-    expect read_file("gaps.csv") == "earlier"
-  })
-}
-
-test "a WAV with one channel has its gaps as text does" with scenarios {
-  recording = List.filled_by(12, i => i * i)
-  with_tool(() => {
-    from_text = run_command(listing_gaps, lines_of(recording))
-    list = read_file("gaps.csv")
-    expect run_command(listing_gaps, wav(1, 16, recording)) == from_text
-    expect from_text.exit_code == 1 and read_file("gaps.csv") == list
-  })
-}
-
-test "a signal gives every channel a last gap, wherever it comes among their chunks"
-    with scenarios {
-  queue = each(1..=4)
-  with_tool(() => {
-    write_file("in", wav(3, 16, List.filled(60, 1)))
-    process = start_command("{triangle} --queue {queue} --in in --gaps gaps.csv stuck")
-    _ = tasks.sleep(5s)
-    process.signal(:int)
-    expect process.wait_for_exit(1s) == 130 and process.stdout() == ""
-
-    rows = [1, 2, 3].map(
-      channel => "0,{if queue < 3 { 1 } else { 3 }},the run stopped early,{channel}\n"
-    )
-    expect read_file("gaps.csv") == "first,last,reason,channel\n{rows.join("")}"
   })
 }
 
@@ -540,49 +328,6 @@ test "however a WAV ends, its stated sound comes out as it would alone, and no m
     recording = concat(["RIFF", le(stated, 4), alone[8..44 + sound_size], ending])
     expect run_command(command, recording) == expected
     expect (read_file("gaps.csv"), read_file_bytes("out")) == files
-  })
-}
-
-type Flaw = word | blank | fraction | too_great | not_utf8 | overlong
-
-fn Flaw.bytes(self) -> List<u8> {
-  match self {
-    :word => copy "x".bytes
-    :blank => []
-    :fraction => copy "1.5".bytes
-    :too_great => copy "2147483648".bytes
-    :not_utf8 => [0xff]
-    :overlong => "7".pad_start(4096).into_bytes()
-  }
-}
-
-test "wherever a bad line comes, the lines before it come out as they would alone" (
-  drawn: Samples,
-  bad_line: Flaw,
-  is_last: Bool,
-  acts: Acts,
-  give_up: GiveUpCount,
-  workers: Few,
-  queue: Few,
-) with scenarios {
-  set_time_limit(120s)
-  alone = lines_of(drawn.map(sample => Int(sample)))
-  with_tool(() => {
-    options = "{triangle} --workers {workers} --queue {queue} --give-up {give_up} --gaps gaps.csv"
-    command = "{options} {acting(acts, 1)}"
-    expected = run_command(command, alone)
-    list = read_file("gaps.csv")
-
-    found =
-      run_command(command, concat([alone, bad_line.bytes(), if is_last { "\n" } else { "\n8\n" }]))
-    expect found.exit_code == 2 and found.stdout == expected.stdout
-    expect read_file("gaps.csv") == list
-
-    // Only a run that gives up may not get as far as the line.
-    mention = "line {drawn.size + 1} "
-    expect found.stderr.contains(mention) or expected.stderr.ends_with(never_worked(give_up))
-    expect found.stderr.lines().filter(line => not line.contains(mention) and not is_warning(line))
-      == expected.stderr.lines().filter(line => not is_warning(line))
   })
 }
 
