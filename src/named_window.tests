@@ -70,7 +70,7 @@ test "every hop that has to work does, with each weight less than 1 from its for
   }
 }
 
-test "so do the longest windows, where the most errors add up" {
+test "the longest windows work, though the most errors add up there" {
   set_time_limit(120s)
   (length, hop) = each((1_048_576, 2), (1_048_576, 1024), (1_048_575, 3), (1_048_575, 349_525))
   expect_accepted_and_close(each(Name.all), length, hop)

@@ -83,7 +83,7 @@ test "the sections after the sound have to be whole, but for the last byte of pa
   expect not ends_cleanly(whole + le(0, 1))
 }
 
-test "their names are printable, and don't begin another WAV" {
+test "the sections after the sound have names that are printable, and don't begin another WAV" {
   whole = wav(1, 16, [1]) + section("LIST", "")
   for at in 46..50 {
     for byte in 0..256 {
@@ -94,7 +94,7 @@ test "their names are printable, and don't begin another WAV" {
   expect not ends_cleanly(patched(whole, 46, each("RIFF", "RF64")))
 }
 
-test "in an RF64 their sizes may be in ds64" {
+test "in an RF64, the sizes of the sections after the sound may be in ds64" {
   size = each(2, 3, 4, 1 << 40, -1)
   start = rf64(2, concat(["note", le(size, 8)]), mono())
   expect ends_cleanly(concat([start, "note", le(-1, 4), "xyz"])) == (size == 3)
@@ -120,7 +120,7 @@ test "any other sound is refused, with what was found" {
   expect refusal(bytes).contains(found)
 }
 
-test "so is a broken header" {
+test "a broken header is refused" {
   (bytes, found) = each(
     (riff(section("data", "ab") + mono()), "no fmt section before the sound"),
     (riff(concat([mono(), mono(), section("data", "ab")])), "two fmt sections"),
@@ -137,7 +137,7 @@ test "so is a broken header" {
   expect refusal(bytes).contains("header is broken") and refusal(bytes).contains(found)
 }
 
-test "so is one that's cut off anywhere" {
+test "a header that's cut off anywhere is refused" {
   whole = rf64(2, [], section("note", "abc") + section("fmt ", extensible_fields(1, 16)))
   for size in 4..whole.size - 2 {
     expect refusal(whole[..size]) == "the WAV header is broken: it ends before the sound"

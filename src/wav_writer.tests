@@ -67,7 +67,7 @@ test "a write that the disk takes in part is cut off" {
   expect writer.counted == 9000 and written().samples.size == 18000 and written().spare_bytes == 0
 }
 
-test "so is all that a failed sync may have lost" {
+test "all that a failed sync may have lost is cut off" {
   var writer = started(stereo)
   writer.add([[5], [6]], 1, false)
   writer.flush()
