@@ -3,11 +3,11 @@
 # The command may then change nothing, and says why if it can. Any other place for them is fine.
 import itertools
 import os
-import pathlib
 import socket
-import subprocess
 import sys
-import tempfile
+
+sys.dont_write_bytecode = True
+from harness import enter_new_folder, names_of, read_files, shell
 
 FILES = {"rec": b"1\n2\n3\n4\n5\n", "win": b"0,1,2,1\n", "gaps": b"an earlier list\n", "other": b""}
 COMMAND = '"$PROGRAM" --length 4 --hop 2 --gaps gaps {} sh -c "touch started; exec cat"'
@@ -23,42 +23,25 @@ WAYS = {
     ],
     "win": ["--in rec --window-file {}", "--window-file {} < rec", "--in rec --window-file /dev/stdin < {}"],
 }
-NAMES = ["{}", "$PWD/./{}", "{}.link", "{}.hard"]
 REDIRECTIONS = [">>", ">", "1<>"]
 
 
-# Runs a shell line in a new folder. Returns its exit code, its messages and the files afterward.
-def run(line, **streams):
-    os.chdir(tempfile.mkdtemp(dir=top))
-    for name, contents in FILES.items():
-        pathlib.Path(name).write_bytes(contents)
-        os.symlink(name, f"{name}.link")
-        os.link(name, f"{name}.hard")
-
-    result = subprocess.run(["bash", "-c", line], stderr=subprocess.PIPE, timeout=60, **streams)
-    names = [name for name in os.listdir() if "." not in name]
-    return result.returncode, result.stderr, {name: pathlib.Path(name).read_bytes() for name in names}
+def leaves(line, code, messages, files, **streams):
+    enter_new_folder(FILES)
+    result = shell(line, **streams)
+    assert (result.code, result.messages, read_files()) == (code, messages, files), (line, result, read_files())
 
 
-def check(line, expected, **streams):
-    found = run(line, **streams)
-    results.append(found == expected)
-    if found != expected:
-        print(f"{line}: {found}")
-
-
-top = os.getcwd()
-results = []
 for file, role in ROLES.items():
     message = f"overlap-add: standard output is the same file as {role}\n".encode()
-    for way, name, redirection in itertools.product(WAYS[file], NAMES, REDIRECTIONS):
-        command = COMMAND.format(way.format(name.format(file)))
+    for way, name, redirection in itertools.product(WAYS[file], names_of(file), REDIRECTIONS):
+        command = COMMAND.format(way.format(name))
         files = {**FILES, file: b""} if redirection == ">" else FILES
-        check(f"{command} {redirection} {file}", (2, message, files))
+        leaves(f"{command} {redirection} {file}", 2, message, files)
 
         # If the messages go there, the exit code has to do.
-        check(f"{command} {redirection} {file}.link 2>&1", (2, b"", files))
-        check(f"{command} 2{redirection.lstrip('1')} {file} > other", (2, b"", files))
+        leaves(f"{command} {redirection} {file}.link 2>&1", 2, b"", files)
+        leaves(f"{command} 2{redirection.lstrip('1')} {file} > other", 2, b"", files)
 
 # Each way works with the output in another file. So does one that's only on an unused input.
 STARTED = {**FILES, "started": b"", "gaps": b"first,last,reason\n"}
@@ -67,24 +50,22 @@ allowed = [way.format(file) for file in WAYS for way in WAYS[file]]
 allowed += ["--window-file <(cat win) --in <(cat rec)", "--window-file win < <(cat rec)"]
 allowed += ["--window-file win --in rec < other", "--window-file win --in rec <&-"]
 for options, redirection in itertools.product(allowed, REDIRECTIONS):
-    check(f"{COMMAND.format(options)} {redirection} other", (0, b"", FILTERED))
+    leaves(f"{COMMAND.format(options)} {redirection} other", 0, b"", FILTERED)
 
-check(f"{COMMAND.format('--window-file win --in rec')} < other 2>> other > /dev/null", (0, b"", STARTED))
+leaves(f"{COMMAND.format('--window-file win --in rec')} < other 2>> other > /dev/null", 0, b"", STARTED)
 
 # Input and output may share what isn't an ordinary file.
 from_stdin = COMMAND.format("--window-file win")
-check(f"{from_stdin} < /dev/null > /dev/null", (0, b"", STARTED))
-check(f"{COMMAND.format('--window-file win --in /dev/null')} > /dev/null", (0, b"", STARTED))
+leaves(f"{from_stdin} < /dev/null > /dev/null", 0, b"", STARTED)
+leaves(f"{COMMAND.format('--window-file win --in /dev/null')} > /dev/null", 0, b"", STARTED)
 
 ours, theirs = socket.socketpair()
 ours.sendall(FILES["rec"])
 ours.shutdown(socket.SHUT_WR)
-check(from_stdin, (0, b"", STARTED), stdin=theirs, stdout=theirs)
+leaves(from_stdin, 0, b"", STARTED, stdin=theirs, stdout=theirs)
 theirs.close()
 assert ours.makefile("rb").read() == FILES["rec"]
 
 keyboard, terminal = os.openpty()
 os.write(keyboard, FILES["rec"] + b"\x04")
-check(from_stdin, (0, b"", STARTED), stdin=terminal, stdout=terminal)
-
-sys.exit(0 if all(results) else f"{results.count(False)} of {len(results)} cases failed")
+leaves(from_stdin, 0, b"", STARTED, stdin=terminal, stdout=terminal)
