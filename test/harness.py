@@ -57,3 +57,18 @@ def finish(process, piped=None, timeout=60):
 
 def shell(line, **options):
     return finish(start(line, **options))
+
+
+def run(arguments, recording, timeout=60):
+    """Filters a recording in a new folder. It's piped in, unless the arguments have `--in rec`."""
+    enter_new_folder({"rec": recording})
+    process = subprocess.Popen([os.environ["PROGRAM"], *arguments], stdin=subprocess.PIPE, **PIPES)
+    result = finish(process, None if "--in" in arguments else recording, timeout)
+    assert read("rec") == recording, arguments
+    return result
+
+
+def check(result, code, output, message=None):
+    """Checks a result, whose messages have to contain this one, or be empty if it's None."""
+    assert (result.code, result.output.decode()) == (code, output), result
+    assert message in result.messages.decode() if message else result.messages == b"", result

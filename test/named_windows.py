@@ -1,26 +1,18 @@
 #!/usr/bin/env python3
 # Runs named windows with real workers, and compares their weights with formulas that use no floats.
-import os
-import pathlib
-import subprocess
 import sys
 
 sys.dont_write_bytecode = True
+from harness import check, read, run
 from wavs import floats, wav
 
 
-def run(name, length, hop, options, recording):
-    window = ["--length", str(length), "--hop", str(hop), "--window", name]
-    return subprocess.run([os.environ["PROGRAM"], *window, *options], input=recording, capture_output=True, timeout=120)
+def window(name, length, hop):
+    return ["--length", str(length), "--hop", str(hop), "--window", name]
 
 
 def lines(words):
-    return "".join(f"{word}\n" for word in words.split()).encode()
-
-
-def check(result, code, output, error=None):
-    assert (result.returncode, result.stdout) == (code, output), result
-    assert error in result.stderr.decode() if error else result.stderr == b"", result
+    return "".join(f"{word}\n" for word in words.split())
 
 
 def keep_only(label):
@@ -28,28 +20,28 @@ def keep_only(label):
 
 
 extremes = lines("5 -7 2147483647 -2147483648 0")
-check(run("hann", 1024, 512, ["--workers", "2", "cat"], extremes), 0, extremes)
+check(run([*window("hann", 1024, 512), "--workers", "2", "cat"], extremes.encode()), 0, extremes)
 
 output = "0 250000/1000000 750000/1000000 1 750000/1000000 250000/1000000"
-check(run("hann", 6, 3, keep_only("@3"), lines("1 1 1 1 1 1")), 0, lines(output))
+check(run(window("hann", 6, 3) + keep_only("@3"), b"1\n1\n1\n1\n1\n1\n"), 0, lines(output))
 
 output = "80000/1620000 310000/1620000 770000/1620000 -1000000/1620000 1540000/1620000 310000/1620000"
-check(run("hamming", 6, 2, keep_only("@4"), lines("1 1 1 -1 2 1")), 0, lines(output))
+check(run(window("hamming", 6, 2) + keep_only("@4"), b"1\n1\n1\n-1\n2\n1\n"), 0, lines(output))
 
 output = "0 130000/1260000 1 1000000/1260000 630000/1260000 -130000/1260000"
-check(run("blackman", 6, 2, keep_only("@4"), lines("1 1 2 1 1 -1")), 0, lines(output))
+check(run(window("blackman", 6, 2) + keep_only("@4"), b"1\n1\n2\n1\n1\n-1\n"), 0, lines(output))
 
-pathlib.Path("rec.wav").write_bytes(wav(2, 16, [sample for i in range(1, 7) for sample in (i, 10 * i)]))
-result = run("hann", 4, 2, ["--in", "rec.wav", "grep", "-v", "^@4:2 "], b"")
-check(result, 1, b"1 10\n2 20\n3 nan\n4 nan\n5 nan\n6 nan\n", "channel 2, samples 2 to 5")
+stereo = wav(2, 16, [sample for i in range(1, 7) for sample in (i, 10 * i)])
+result = run([*window("hann", 4, 2), "--in", "rec", "grep", "-v", "^@4:2 "], stereo)
+check(result, 1, "1 10\n2 20\n3 nan\n4 nan\n5 nan\n6 nan\n", "channel 2, samples 2 to 5")
 
-check(run("hanning", 4, 2, ["cat"], lines("1 2")), 2, b"", "blackman")
-check(run("hann", 2097152, 1048576, ["cat"], lines("1 2")), 2, b"", "1048576")
+check(run([*window("hanning", 4, 2), "cat"], b"1\n2\n"), 2, "", "blackman")
+check(run([*window("hann", 2097152, 1048576), "cat"], b"1\n2\n"), 2, "", "1048576")
 
 # So many windows overlap here that a loud sample's sum doesn't fit in 64 bits.
 loud = [2**31 - 1, -(2**31), 1]
-check(run("hamming", 8192, 1, ["--out", "out.wav", "cat"], wav(1, 32, loud)), 0, b"")
-assert [value * 2**31 for value in floats(pathlib.Path("out.wav").read_bytes())] == loud
+check(run([*window("hamming", 8192, 1), "--out", "out.wav", "cat"], wav(1, 32, loud), timeout=120), 0, "")
+assert [value * 2**31 for value in floats(read("out.wav"))] == loud
 
 # The numbers below are in units of 1 / ONE.
 ONE = 10**50
@@ -72,9 +64,9 @@ def cosines(length):
 
 def weights_sent(name, length, hop, options):
     """Returns the chunk that a worker is sent when all of its samples are 1."""
-    ones = b"1\n" * length
-    check(run(name, length, hop, [*options, "tee", "sent"], ones), 0, ones)
-    [line] = [line for line in pathlib.Path("sent").read_text().splitlines() if line.startswith(f"@{length - hop} ")]
+    ones = "1\n" * length
+    check(run([*window(name, length, hop), *options, "tee", "sent"], ones.encode(), timeout=120), 0, ones)
+    [line] = [line for line in read("sent").decode().splitlines() if line.startswith(f"@{length - hop} ")]
     return list(map(int, line.split()[1:]))
 
 

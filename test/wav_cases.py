@@ -2,74 +2,56 @@
 # Filters small WAV recordings with real workers.
 import fractions
 import math
-import os
-import pathlib
 import random
-import subprocess
 import sys
 
 sys.dont_write_bytecode = True
+from harness import check, enter_new_folder, read, run, shell
 from wavs import floats, section, wav
 
 TRIANGLE = ["--length", "4", "--hop", "2", "--window", "0,1,2,1"]
-
-
-def run(options, recording, window=TRIANGLE):
-    pathlib.Path("rec.wav").write_bytes(recording)
-    piped = None if "--in" in options else recording
-    return subprocess.run([os.environ["PROGRAM"], *window, *options], input=piped, capture_output=True, timeout=60)
-
-
-def check(options, recording, code, output, error=None):
-    result = run(options, recording)
-    assert (result.returncode, result.stdout.decode()) == (code, output), result
-    assert error in result.stderr.decode() if error else result.stderr == b"", result
-    assert pathlib.Path("rec.wav").read_bytes() == recording
+FROM_FILE = [*TRIANGLE, "--in", "rec"]
 
 
 def written():
-    return floats(pathlib.Path("out.wav").read_bytes())
+    return floats(read("out.wav"))
 
 
-IN = ["--in", "rec.wav"]
 mono = wav(1, 16, [1, 300, -32574, 32639, 0, 7], before=section(b"note", b"abc"), after=section(b"LIST", b"INFO"))
-check(["cat"], mono, 0, "1\n300\n-32574\n32639\n0\n7\n")
+check(run([*TRIANGLE, "cat"], mono), 0, "1\n300\n-32574\n32639\n0\n7\n")
 
-check(
-    ["--workers", "3", *IN, "awk", '$1 == "@2:2" { $2 = $2 + 1; $5 = $5 + 4 } { print }'],
-    wav(2, 24, [1, 65536, 2, -8338944, 3, 8355711, 4, 40, 5, 50]),
-    0,
-    "1 131073/2\n2 -8338944\n3 8355711\n4 42\n5 50\n",
-)
+nudging = '$1 == "@2:2" { $2 = $2 + 1; $5 = $5 + 4 } { print }'
+deep = wav(2, 24, [1, 65536, 2, -8338944, 3, 8355711, 4, 40, 5, 50])
+output = "1 131073/2\n2 -8338944\n3 8355711\n4 42\n5 50\n"
+check(run([*FROM_FILE, "--workers", "3", "awk", nudging], deep), 0, output)
 
 stereo = wav(2, 16, [sample for i in range(1, 9) for sample in (i, 100 + i)])
 crashing = 'while read -r l; do case $l in "@4:2 "*) exit 3;; esac; echo "$l"; done'
 output = "1 101\n2 102\n3 nan\n4 nan\n5 nan\n6 nan\n7 107\n8 108\n"
-check(["--queue", "1", *IN, "sh", "-c", crashing], stereo, 1, output, "gap in channel 2, samples 2 to 5: ")
-check(["--give-up", "5", *IN, "false"], stereo, 2, "nan nan\nnan nan\n", "--give-up")
+check(run([*FROM_FILE, "--queue", "1", "sh", "-c", crashing], stereo), 1, output, "gap in channel 2, samples 2 to 5: ")
+check(run([*FROM_FILE, "--give-up", "5", "false"], stereo), 2, "nan nan\nnan nan\n", "--give-up")
 
 cut = wav(3, 32, [1, 2, 2139062143, 4, -2134769664, 6, 7, 8, 0, 0, 0, 0])[:-19]
-check([*IN, "cat"], cut, 0, "1 2 2139062143\n4 -2134769664 6\n", "short")
-check([*IN, "cat"], wav(1, 32, [0x3F000000, 0], code=3), 2, "", "float")
+check(run([*FROM_FILE, "cat"], cut), 0, "1 2 2139062143\n4 -2134769664 6\n", "short")
+check(run([*FROM_FILE, "cat"], wav(1, 32, [0x3F000000, 0], code=3)), 2, "", "float")
 
 steps = wav(2, 16, [8192, 4096, 16384, 4096] * 3)
-check([*IN, "--out", "./rec.wav", "cat"], steps, 2, "", "--out")
-check([*IN, "--out", "out.wav", "grep", "-v", "^@4:2 "], steps, 1, "", "channel 2, samples 2 to 5")
+check(run([*FROM_FILE, "--out", "./rec", "cat"], steps), 2, "", "--out")
+check(run([*FROM_FILE, "--out", "out.wav", "grep", "-v", "^@4:2 "], steps), 1, "", "channel 2, samples 2 to 5")
 assert written()[0::2] == [0.25, 0.5] * 3
 assert written()[1:4:2] == [0.125, 0.125] and all(map(math.isnan, written()[5::2]))
 
 # Only whole sections may follow the stated sound.
-check([*IN, "cat"], wav(1, 16, range(1, 5)) + wav(1, 16, range(5, 13))[44:], 2, "1\n2\n3\n4\n", "past")
-check(["cat"], wav(1, 16, [1, 2, 3]) + wav(1, 16, [4, 5]), 2, "1\n2\n3\n", "past")
-check(["cat"], wav(1, 24, [1, 2, 3]) + b"\0" + section(b"LIST", b"abc") + section(b"id3 ", b"hello")[:-1], 0, "1\n2\n3\n")
+check(run([*FROM_FILE, "cat"], wav(1, 16, range(1, 5)) + wav(1, 16, range(5, 13))[44:]), 2, "1\n2\n3\n4\n", "past")
+check(run([*TRIANGLE, "cat"], wav(1, 16, [1, 2, 3]) + wav(1, 16, [4, 5])), 2, "1\n2\n3\n", "past")
+check(run([*TRIANGLE, "cat"], wav(1, 24, [1, 2, 3]) + b"\0" + section(b"LIST", b"abc") + section(b"id3 ", b"hello")[:-1]), 0, "1\n2\n3\n")
 
 silence_follows = wav(2, 16, [sample for i in range(1, 7) for sample in (i, 10 * i)]) + bytes(16)
-check([*IN, "grep", "-v", "^@4:2 "], silence_follows, 2, "1 10\n2 20\n3 nan\n4 nan\n5 nan\n6 nan\n", "past")
+check(run([*FROM_FILE, "grep", "-v", "^@4:2 "], silence_follows), 2, "1 10\n2 20\n3 nan\n4 nan\n5 nan\n6 nan\n", "past")
 
 # What follows the sound in a pipe is read, so the program that writes it doesn't fail.
-pathlib.Path("tagged.wav").write_bytes(wav(1, 16, [5], after=section(b"LIST", bytes(1 << 20))))
-line = f'set -o pipefail; cat tagged.wav | "$PROGRAM" {" ".join(TRIANGLE)} cat'
-assert subprocess.check_output(["bash", "-c", line]) == b"5\n"
+enter_new_folder({"rec": wav(1, 16, [5], after=section(b"LIST", bytes(1 << 20)))})
+check(shell(f'set -o pipefail; cat rec | "$PROGRAM" {" ".join(TRIANGLE)} cat'), 0, "5\n")
 
 
 def nearest_float(value, precision):
@@ -98,14 +80,14 @@ for bits, precision in [(16, 24), (24, 24), (32, 53)]:
         window = ["--length", "8", "--hop", "8", "--window=" + ",".join([str(weight)] * 8), *rounding]
         recording = wav(3, bits, [0] * 600)
         worker = [sys.executable, "-c", WILD, str(weight), str(precision)]
-        exact = [fractions.Fraction(word) for word in run(worker, recording, window).stdout.decode().split()]
-        assert len(exact) == 600 and run(["--out", "out.wav", *worker], recording, window).returncode == 0
+        exact = [fractions.Fraction(word) for word in run(window + worker, recording).output.decode().split()]
+        assert len(exact) == 600 and run([*window, "--out", "out.wav", *worker], recording).code == 0
         assert written() == [nearest_float(value / 2 ** (bits - 1), precision) for value in exact]
 
     # A filter that changes nothing gives back every sample, in the most channels that there can be.
     full = 2 ** (bits - 1)
     samples = [-full, full - 1] + random.Random(bits).choices(range(-full, full), k=64 * 51 - 2)
     window = ["--length", "3", "--hop", "1", "--window", "2147483647,-5,11", "--workers", "3"]
-    assert list(map(int, run(["cat"], wav(64, bits, samples), window).stdout.split())) == samples
-    assert run(["--out", "out.wav", "cat"], wav(64, bits, samples), window).returncode == 0
+    assert list(map(int, run([*window, "cat"], wav(64, bits, samples)).output.split())) == samples
+    assert run([*window, "--out", "out.wav", "cat"], wav(64, bits, samples)).code == 0
     assert [value * full for value in written()] == samples
