@@ -37,6 +37,33 @@ seq -5000 5000 > in
 expect_exit 0 --workers 2 sed -e ''
 cmp in out
 
+new_case "--round sends a tie to the even integer"
+window='--length 2 --hop 2 --window 2,2'
+printf '%s\n' 0 1 2 -1 -2 -3 > in
+expect_exit 0 --round awk '{ for (i = 2; i <= NF; i++) $i = $i + 1 } { print }'
+expect_lines 0 2 2 0 -2 -2
+
+new_case "a negative constant gives a positive denominator"
+window='--length 4 --hop 2 --window-file weights'
+printf -- '-1, -3\r\n-2 0\n' > weights
+printf ' 1\r\n-2\r\n0' > in
+expect_exit 0 awk '{ for (i = 2; i <= NF; i++) $i = $i + 1 } { print }'
+expect_lines 1/3 -8/3 -2/3
+
+new_case "a window whose overlaps are uneven is refused"
+window='--length 4 --hop 2 --window 1,2,3,1'
+seq 1 2 > in
+expect_exit 2 cat
+diff /dev/null out
+grep -q constant err
+
+new_case "a chunk that's declined is a gap, and stray lines cost nothing"
+seq 1 8 > in
+expect_exit 1 \
+  sh -c 'while read -r l; do echo hello; case $l in "@4 "*) echo @4;; *) echo "$l";; esac; done'
+expect_lines 1 2 nan nan nan nan 7 8
+grep -q 'samples 2 to 5' err
+
 new_case "the lines before a bad one are the recording"
 { seq 1 100000; echo x; echo 9; } > in
 expect_exit 2 --workers 4 cat
@@ -173,6 +200,18 @@ code=0
 seq 1 5 | diff - rec
 [ "$code" = 2 ]
 echo 'overlap-add: standard output is the same file as the recording' | diff - err
+
+new_case "a recording is left alone if --gaps or --out names it"
+printf '%s\n' 5 -7 9 > rec
+seq 1 2 > in
+expect_exit 2 --in rec --gaps ./rec cat
+diff /dev/null out
+grep -q inputs err
+expect_exit 2 --out rec cat
+diff /dev/null out
+grep -q WAV err
+expect_exit 0 --in rec cat
+expect_lines 5 -7 9
 
 new_case "the list of gaps can't replace a recording or an output that the shell has opened"
 seq 1 12 > in

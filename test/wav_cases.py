@@ -31,6 +31,9 @@ output = "1 101\n2 102\n3 nan\n4 nan\n5 nan\n6 nan\n7 107\n8 108\n"
 check(run([*FROM_FILE, "--queue", "1", "sh", "-c", crashing], stereo), 1, output, "gap in channel 2, samples 2 to 5: ")
 check(run([*FROM_FILE, "--give-up", "5", "false"], stereo), 2, "nan nan\nnan nan\n", "--give-up")
 
+listing = run([*FROM_FILE, "--out", "out.wav", "--gaps", "/dev/stdout", "grep", "-v", "^@4:2 "], stereo)
+check(listing, 1, "first,last,reason,channel\n2,5,the worker skipped the chunk,2\n", "channel 2")
+
 cut = wav(3, 32, [1, 2, 2139062143, 4, -2134769664, 6, 7, 8, 0, 0, 0, 0])[:-19]
 check(run([*FROM_FILE, "cat"], cut), 0, "1 2 2139062143\n4 -2134769664 6\n", "short")
 check(run([*FROM_FILE, "cat"], wav(1, 32, [0x3F000000, 0], code=3)), 2, "", "float")
