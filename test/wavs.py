@@ -18,7 +18,7 @@ def wav(channels, bits, samples, code=1, before=b"", after=b""):
     return header(channels, bits, len(sound), code, before, len(after)) + sound + after
 
 
-def layout(start):
+def layout(start, rate=1024):
     """Returns the channels, bytes in a sample, offset and size of the sound in a WAV of floats."""
     at, sections = 12, {}
     while b"data" not in sections:
@@ -26,10 +26,10 @@ def layout(start):
         sections[name] = at + 8
         at += 8 + size
 
-    code, channels, rate, byte_rate, frame, bits = struct.unpack_from("<HHIIHH", start, sections[b"fmt "])
+    code, channels, found_rate, byte_rate, frame, bits = struct.unpack_from("<HHIIHH", start, sections[b"fmt "])
     if code == 0xFFFE:
         [code] = struct.unpack_from("<H", start, sections[b"fmt "] + 24)
-    assert (code, rate, byte_rate, frame) == (3, 1024, 1024 * frame, channels * bits // 8)
+    assert (code, found_rate, byte_rate, frame) == (3, rate, rate * frame, channels * bits // 8)
 
     [riff_size] = struct.unpack_from("<I", start, 4)
     [frame_count] = struct.unpack_from("<I", start, sections[b"fact"])
@@ -42,8 +42,8 @@ def layout(start):
     return channels, bits // 8, sections[b"data"], size
 
 
-def floats(contents):
+def floats(contents, rate=1024):
     """Returns the samples of a WAV of floats, which has to end with its last frame."""
-    _, width, offset, size = layout(contents)
+    _, width, offset, size = layout(contents, rate)
     assert len(contents) == offset + size, (len(contents), offset, size)
     return list(struct.unpack_from(f"<{size // width}{'f' if width == 4 else 'd'}", contents, offset))
