@@ -1,17 +1,23 @@
 #!/usr/bin/env python3
-"""Measures peak memory, by hand: slow/memory.py PROGRAM
+"""Measures memory, by hand: slow/memory.py PROGRAM
 
-A recording that's three times as long mustn't take more, whatever the workers and the reader do.
+A run mustn't take more at its end than a third of the way through, whatever the workers and the reader do.
 """
-import os
 import subprocess
 import sys
 import tempfile
 
+sys.dont_write_bytecode = True
+from measuring import is_level, measure
+
 WINDOW = ",".join(str(min(i, 64 - i)) for i in range(64))
-# The allocator keeps some freed pages, so even the short run has to be long enough to level off.
-SHORT, LONG = 20_000_000, 60_000_000
-NOISE_KB = 2048  # A leak of 2 bytes for each chunk would be more than this.
+
+SAMPLE_COUNT = 60_000_000
+
+# These are 40 million samples apart, so a leak of 2 bytes for each chunk is well over the limit.
+EARLY = range(15_000_000, 20_000_000, 1_000_000)
+LATE = range(55_000_000, 60_000_000, 1_000_000)
+MAX_PEAK_KB = 14 << 10  # It's usually 7 to 10 MB.
 
 # Each has a filter, what reads the output, and the exit code.
 CASES = {
@@ -25,27 +31,19 @@ CASES = {
 }
 
 
-def peak_kb(count, worker, reader, expected_code):
+def feed(pipe, start, end):
+    subprocess.run(["seq", str(100_000_000 + start), str(100_000_000 + end - 1)], stdout=pipe, check=True)
+
+
+def run_case(worker, reader, expected_code):
     with tempfile.TemporaryDirectory() as folder:
-        report = os.path.join(folder, "report")
-        lines = subprocess.check_output(
-            f"seq 100000000 {100000000 + count - 1}"
-            f" | env time -q -f '%x %M' -o {report} {sys.argv[1]} --length 64 --hop 32"
-            f" --window {WINDOW} --workers 2 --gaps {folder}/gaps.csv {worker} 2> /dev/null"
-            f" | {reader} | wc -l",
-            shell=True,
-        )
-        with open(report) as file:
-            code, peak = map(int, file.read().split())
+        options = f"--length 64 --hop 32 --window {WINDOW} --workers 2 --gaps {folder}/gaps.csv"
+        line = f"{sys.argv[1]} {options} {worker} 2> /dev/null | {reader} | wc -l"
+        run = measure(line, feed, SAMPLE_COUNT, EARLY, LATE)
 
-    assert (code, int(lines)) == (expected_code, count), (code, lines)
-    return peak
+    assert (run.code, int(run.printed)) == (expected_code, SAMPLE_COUNT), run
+    return run
 
 
-has_grown = False
-for name, case in CASES.items():
-    short, long = peak_kb(SHORT, *case), peak_kb(LONG, *case)
-    print(f"{name}: {short} KB, and then {long} KB", flush=True)
-    has_grown |= long > short + NOISE_KB
-
-sys.exit("memory grew with the recording" if has_grown else 0)
+results = [is_level(name, run_case(*case), MAX_PEAK_KB) for name, case in CASES.items()]
+sys.exit(0 if all(results) else "memory grew with the recording")
