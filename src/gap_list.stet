@@ -1,7 +1,6 @@
 // The list of gaps that --gaps asks for, as CSV. It's reserved, opened and emptied in separate
 // steps, so that a run can be refused between them.
 import io
-import ./backlog { Loss }
 import ./destinations { Reserved, is_same_file }
 import ./frames { ChannelCount, ChannelNumber }
 import ./mixer { Gap }
@@ -48,10 +47,11 @@ pub fn GapList.add_heading(edit self, channel_count: ChannelCount) {
   @add_row("first,last,reason{if channel_count > 1 { ",channel" } else { "" }}\n")
 }
 
-pub fn GapList.add(edit self, gap: Gap, loss: Loss, channel: ChannelNumber?) {
-  var row = "{gap.first},{gap.last},{loss.reason()}"
+pub fn GapList.add(edit self, gap: Gap, reason: Str, channel: ChannelNumber?) {
+  var row = "{gap.first},{gap.last},{reason}"
   if channel is some(number) { row.add(",{number}") }
-  @add_row("{row}\n")
+  row.push('\n')
+  @add_row(row)
 }
 
 // It still works after a signal, which has a last gap to list.

@@ -3,10 +3,11 @@ import cli
 import exec
 import io
 import sockets
+import system
 import tasks
 import ./destinations { Files, InUse, Refusal }
 import ./launcher { CannotStart }
-import ./messages { command_name, say }
+import ./messages { say }
 import ./output { Output, OutputLost }
 import ./pipeline { NeverWorked }
 import ./plan { Weight }
@@ -111,7 +112,7 @@ fn run(options: Options, edit has_begun_wav: Bool) -> Ending {
     input.finish()
   } catch failure {
     // A bad line is named whether it's the failure, or the run stopped early after reaching it.
-    if input.bad_line is some(bad) { say(bad.message) }
+    if input.bad_line is some(bad) { say(system.unquoted_line(bad.message)) }
     fail failure
   }
 
@@ -119,7 +120,7 @@ fn run(options: Options, edit has_begun_wav: Bool) -> Ending {
 }
 
 fn complain(ending: Ending, message: Str) -> Ending {
-  say(message)
+  say(system.unquoted_line(message))
   ending
 }
 
@@ -157,7 +158,7 @@ fn run_and_report(options: Options) -> Ending {
 }
 
 fn main() -> u8 {
-  options = cli.read<Options>(command_name) catch e { return cli.report(e) }
+  options = cli.read<Options>("overlap-add") catch e { return cli.report(e) }
 
   // A signal only cancels the run, so that the chunks on their way are still reported.
   (ending, received) = sockets.until_signal([:int, :term, :hup], 5s, () => run_and_report(options))

@@ -1,6 +1,7 @@
 // Where the results go: the samples to standard output or a WAV, and the gaps to standard error and
 // to a list of their own, if there is one.
 import io
+import system
 import ./backlog { Loss }
 import ./frames { ChannelCount, are_columns, frames_of }
 import ./gap_list { GapList, is_printed }
@@ -142,14 +143,15 @@ pub fn Output.report(edit self, channel: Int, gap: Gap, loss: Loss) {
   @has_gaps = true
   @gaps = proof_only(@gaps.with_item_at(channel, @gaps[channel] + [gap]))
   reason = loss.reason()
+  worded = system.unquoted_line(reason)
   number = frames.number_of(channel, @channel_count)
   if number is some(shown) {
-    say("gap in channel {shown}, samples {gap.first} to {gap.last}: {reason}")
+    say("gap in channel {shown}, samples {gap.first} to {gap.last}: {worded}")
   } else {
-    say("gap in samples {gap.first} to {gap.last}: {reason}")
+    say("gap in samples {gap.first} to {gap.last}: {worded}")
   }
 
   if edit @gap_list is some(list) {
-    list.add(gap, loss, number) catch cause { fail OutputLost { cause } }
+    list.add(gap, reason, number) catch cause { fail OutputLost { cause } }
   }
 }

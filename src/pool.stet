@@ -2,6 +2,7 @@
 import children { Children }
 import exec { Exec }
 import streams { LineReader }
+import system
 import tasks
 import ./backlog { Backlog, Loss, Outcome, Queued, is_breakdown, is_own }
 import ./launcher { Launcher, may_have_lacked_script }
@@ -287,9 +288,10 @@ fn Pool.settle_debt(edit self, slot: Int, loss: Loss, is_excused: Bool) {
   debt = @workers[slot].backlog.abandon_process(loss, is_excused)
   if loss is :exited(0) { return }
 
+  reason = system.unquoted_line(loss.reason())
   match debt {
-    :nothing_owed => say("{loss.reason()}, but no chunk was lost")
-    :sent_again => say("{loss.reason()}, so its chunks are sent again")
+    :nothing_owed => say("{reason}, but no chunk was lost")
+    :sent_again => say("{reason}, so its chunks are sent again")
     :excused => {}      // A filter that can't be started is waited for in silence.
     :oldest_lost => {}  // Its gap gives the reason.
   }
