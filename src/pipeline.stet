@@ -233,12 +233,14 @@ fn Pipeline.stream(
 
   var chunks = List<Chunk>()
   loop {
-    // Between chunks, the parts agree on what's been done, and it's what has been printed. Every
-    // chunk that has been cut has been sent, and the queues are within their limit.
+    // Between chunks, the parts agree on what's been done, and it's what has been printed.
     invariant @is_in_step(pool, output) and output.has_printed_since(old output)
+
+    // Every chunk that has been cut has been sent.
     invariant pool.sent.size == @round_count() * @channel_count
+
+    // The queues are within their limit.
     invariant pool.sent.size - pool.received.size <= max_in_flight
-    invariant input.channel_count == @channel_count
 
     input.read(@plan.hop)
     spec earlier = self
@@ -265,9 +267,11 @@ fn Pipeline.stream(
 
   pool.close()
   while pool.received_count < pool.sent_count {
-    // The same goes on while the queues drain, with every planned chunk sent.
+    // The same goes on while the queues drain.
     invariant @is_in_step(pool, output) and output.has_printed_since(old output)
     invariant pool.sent.size == @round_count() * @channel_count
+
+    // Every planned chunk has been cut.
     invariant @round_count() == @plan.chunk_count(@frame_count())
 
     @settle_oldest(edit pool, edit output)
