@@ -7,7 +7,7 @@ import sys
 
 sys.dont_write_bytecode = True
 from harness import check, enter_new_folder, read, run, shell
-from wavs import floats, section, wav
+from wavs import floats, layout, section, wav
 
 TRIANGLE = ["--length", "4", "--hop", "2", "--window", "0,1,2,1"]
 FROM_FILE = [*TRIANGLE, "--in", "rec"]
@@ -15,6 +15,11 @@ FROM_FILE = [*TRIANGLE, "--in", "rec"]
 
 def written():
     return floats(read("out.wav"))
+
+
+def written_as(channels, bits):
+    assert layout(read("out.wav"))[:2] == (channels, bits // 8)
+    return written()
 
 
 mono = wav(1, 16, [1, 300, -32574, 32639, 0, 7], before=section(b"note", b"abc"), after=section(b"LIST", b"INFO"))
@@ -43,6 +48,25 @@ check(run([*FROM_FILE, "--out", "./rec", "cat"], steps), 2, "", "--out")
 check(run([*FROM_FILE, "--out", "out.wav", "grep", "-v", "^@4:2 "], steps), 1, "", "channel 2, samples 2 to 5")
 assert written()[0::2] == [0.25, 0.5] * 3
 assert written()[1:4:2] == [0.125, 0.125] and all(map(math.isnan, written()[5::2]))
+
+# Each float is its value over the recording's full scale, and only a 32-bit recording gets 64-bit floats.
+TO_FILE = [*FROM_FILE, "--out", "out.wav"]
+ramps = [1, 100, 2, 90, 3, 80, 4, 70, 5, 60, 6, 50]
+check(run([*TO_FILE, "cat"], wav(2, 16, ramps)), 0, "")
+assert written_as(2, 32) == [sample / 32768 for sample in ramps]
+
+listing = run([*TO_FILE, "--gaps", "/dev/stdout", "grep", "-v", "^@2:1 "], wav(2, 16, ramps))
+check(listing, 1, "first,last,reason,channel\n0,3,the worker skipped the chunk,1\n", "channel 1")
+kept = [None if math.isnan(value) else value * 32768 for value in written_as(2, 32)]
+assert kept == [None, 100, None, 90, None, 80, None, 70, 5, 60, 6, 50]
+
+adding_one = ["awk", "{ for (i = 2; i <= NF; i++) $i = $i + 1 } { print }"]
+window = ["--length", "4", "--hop", "2", "--window", "1,3,3,1"]
+check(run([*window, "--in", "rec", "--out", "out.wav", *adding_one], wav(1, 24, [1, 65536, 3, 4])), 0, "")
+assert written_as(1, 32) == [value / 8388608 for value in [1.5, 65536.5, 3.5, 4.5]]
+
+check(run([*TO_FILE, "cat"], wav(1, 32, [1, 16777217, 7])), 0, "")
+assert written_as(1, 64) == [sample / 2147483648 for sample in [1, 16777217, 7]]
 
 # Only whole sections may follow the stated sound.
 check(run([*FROM_FILE, "cat"], wav(1, 16, range(1, 5)) + wav(1, 16, range(5, 13))[44:]), 2, "1\n2\n3\n4\n", "past")
