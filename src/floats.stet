@@ -158,7 +158,9 @@ spec fn is_nearest(
 // The bits of the float for one sample: NaN in a gap, and otherwise the nearest to its total,
 // divided by the normalizer and by the recording's full scale. If `rounds` is true, it's rounded to
 // an integer between the two divisions.
-pub fn bits(total: i128?, normalizer: Int, rounds: Bool, sample_bytes: SampleBytes) -> u64 {
+//
+// It's inline so that it's compiled into each processor's copy of the writer's loop.
+pub inline fn bits(total: i128?, normalizer: Int, rounds: Bool, sample_bytes: SampleBytes) -> u64 {
   require normalizer != 0
   claim if total is none {
     result == if sample_bytes == 4 { 0x7ff8 << 48 } else { 0x7fc0 << 16 }
