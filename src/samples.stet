@@ -1,4 +1,5 @@
 // Samples as lines of text: reading the recording's, and normalizing and writing the output's.
+import hint
 import ./cutter { Sample }
 import ./frames { are_columns, frame_at, frames_of }
 
@@ -98,6 +99,9 @@ pub fn write(edit out: Text, columns: [List<i128?>], normalizer: Int, rounds: Bo
   proved require are_columns(columns)
   claim out == old out + lines(frames_of(columns), normalizer, rounds)
 
+  // Inlined into the pipeline's copy for AVX2, this loop would clear the vector registers before
+  // each call that it makes, and a whole run would be about 1% slower.
+  hint.no_inline()
   for index in 0..columns[0].size { write_line(edit out, columns, index, normalizer, rounds) }
 }
 
