@@ -14,5 +14,5 @@ case $floats in
 esac
 
 case $text in
-  *"AVX2 copy"*) echo "samples.write is inside a copy for AVX2, which makes text slower"; exit 1 ;;
+  *"In Pipeline."*) echo "samples.write is inlined into the pipeline, which makes text slower"; exit 1 ;;
 esac

@@ -1,5 +1,4 @@
 // Samples as lines of text: reading the recording's, and normalizing and writing the output's.
-import hint
 import ./cutter { Sample }
 import ./frames { are_columns, frame_at, frames_of }
 
@@ -94,14 +93,13 @@ pub spec fn lines(frames: [List<i128?>], normalizer: Int, rounds: Bool) -> [u8] 
 // Adds a line for each frame, with its totals divided by the normalizer. One in a gap becomes
 // `nan`, which numeric tools read as missing. If `rounds` is true, a fraction becomes the nearest
 // integer.
-pub fn write(edit out: Text, columns: [List<i128?>], normalizer: Int, rounds: Bool) {
+//
+// It's `simd` so that it isn't inlined into the pipeline, where it makes a run about 1% slower.
+pub simd fn write(edit out: Text, columns: [List<i128?>], normalizer: Int, rounds: Bool) {
   require normalizer != 0
   proved require are_columns(columns)
   claim out == old out + lines(frames_of(columns), normalizer, rounds)
 
-  // Inlined into the pipeline's copy for AVX2, this loop would clear the vector registers before
-  // each call that it makes, and a whole run would be about 1% slower.
-  hint.no_inline()
   for index in 0..columns[0].size { write_line(edit out, columns, index, normalizer, rounds) }
 }
 
